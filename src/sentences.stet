@@ -1,0 +1,60 @@
+// Splits a text into the sentences that are spoken one at a time.
+import unicode
+import extra/ucd/breaks
+
+// Unicode's rules end a sentence after each of these. Missing a real end only makes one sentence
+// longer, while a false end lets another message in between "Mr." and his name.
+const abbreviations: List<Text> = [
+  "Capt.", "Col.", "Dr.", "Gen.", "Lt.", "Messrs.", "Mr.", "Mrs.", "Ms.", "Mt.", "Prof.", "Rev.",
+  "Sgt.", "St.", "vs.",
+]
+
+// Returns the words of a text. Control characters count as spaces, since a terminal or a speech
+// program may take them as commands.
+pub fn words(text: Str) -> List<Str> {
+  unicode
+    .split_where(text, c => c.is_space() or c.is_unsafe_to_print() or c == '\u{feff}')
+    .filter(word => not word.is_empty())
+}
+
+// Returns the sentences in order. Each is one line that isn't blank.
+pub fn split(text: Str) -> List<Text> {
+  var sentences = List<Text>()
+  for paragraph in paragraphs(text) {
+    var sentence = "", previous = ""
+    for piece in breaks.sentences(paragraph) {
+      if not sentence.is_empty() and is_boundary(previous, piece) {
+        sentences.push(sentence.trim_end())
+        sentence.clear()
+      }
+
+      sentence.add(piece)
+      previous = piece
+    }
+
+    sentences.push(sentence)
+  }
+
+  sentences
+}
+
+// Books are often wrapped at a fixed width, so only a blank line ends a paragraph.
+fn paragraphs(text: Str) -> List<Text> {
+  text.lines()
+    .map(line => words(line).join(" "))
+    .split_where(line => line.is_empty())
+    .filter(lines => not lines.is_empty())
+    .map(lines => lines.join(" "))
+}
+
+// Decides whether a break that Unicode's rules propose really ends a sentence.
+fn is_boundary(before: Str, after: Str) -> Bool {
+  last_word = words(before).last() else return false
+  first_char = after.chars.first() else return false
+  name = unicode.trim_where(last_word, c => c != '.' and not unicode.is_letter(c))
+  not abbreviations.has(name) and not is_initial(name) and not unicode.is_lower(first_char)
+}
+
+fn is_initial(word: Str) -> Bool {
+  word.char_list() is [letter, '.'] and unicode.is_upper(letter) and letter != 'I'
+}
