@@ -3,8 +3,10 @@
 // Lets several programs share one speech program, a sentence at a time.
 import cli
 import io
+import settings
 import system
 import ./sentences
+import ./speech
 
 // Makes your programs take turns speaking.
 type Voice =
@@ -23,10 +25,24 @@ fn read_text(operands: [Text]) -> Text {
   bytes.utf8_lossy()
 }
 
+// This ignores XDG_STATE_HOME, which a desktop may set and cron doesn't. Copies that chose
+// different folders would talk over each other.
+fn state_folder() -> Path {
+  folder =
+    settings.path("HOME/.local/state/voice") else fail settings.invalid("HOME", "it isn't set")
+  io.make_private_folders(folder)
+  folder
+}
+
 fn say(operands: [Text]) -> u8 {
   script = sentences.split(read_text(operands))
   if script.is_empty() { return io.report(2, "voice: there's nothing to say") }
-  for sentence in script { Console.print(sentence) }
+  folder = state_folder()
+  for sentence in script {
+    turn = speech.take_turn("{folder}/speaking.lock", forever) else panic("the wait has no limit")
+    turn.speak(sentence)
+  }
+
   0
 }
 

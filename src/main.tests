@@ -1,13 +1,92 @@
-// These tests run the real main on a simulated machine.
-import server/scenarios { CommandResult, run_command }
+// These tests run several copies of the real main on a simulated machine.
+import io
+import tasks
+import server/scenarios { CommandResult, HostProcess, run_command, start_command, wait }
 
-fn at_home(scene: fn()) { scenarios.run(main, autostart: false, scene) }
+// One run of the speech program.
+data Utterance { line: Text, is_finished: Bool = false }
+
+// The listener. Every test checks that he never hears two voices at once.
+shared port Ear = Listener { begin, hear, finish, transcript }
+
+type Listener { utterances: List<Utterance> = [] }
+
+fn Listener.begin(edit self, line: Str) -> Int {
+  @utterances.push(Utterance { line })
+  @utterances.size - 1
+}
+
+// An utterance may only make a sound until the next one begins.
+fn Listener.hear(self, utterance: Int) { expect utterance == @utterances.size - 1 }
+
+fn Listener.finish(edit self, utterance: Int) { @utterances[utterance].is_finished = true }
+
+fn Listener.transcript(self) -> List<Text> {
+  @utterances.map(each => if each.is_finished { each.line } else { "{each.line} (cut)" })
+}
+
+with Ear = Listener {}
+
+// Takes a second over any line, apart from the two that make it fail and hang.
+fn speech_program() -> u8 {
+  input = io.read_stdin() catch _ { return 1 }
+  line = input.utf8_lossy().trim_suffix("\n")
+  if line == "Fail." { return 7 }
+  utterance = Ear.begin(line)
+  if line == "Hang." { _ = tasks.sleep(24h) }
+  for _ in 0..10 {
+    if tasks.sleep(100ms) is not :woke { return 1 }
+    Ear.hear(utterance)
+  }
+
+  Ear.finish(utterance)
+  0
+}
+
+fn at_home(scene: fn()) {
+  scenarios.run(
+    main,
+    autostart: false,
+    settings: ["HOME=/home/al"],
+    other_programs: _ => speech_program(),
+    scene,
+  )
+}
+
+fn exit_codes(copies: [HostProcess]) -> List<Int> {
+  copies.map(process => process.wait_for_exit(5m) else panic("a copy didn't end"))
+}
 
 test "the text comes from the arguments or from standard input" with scenarios {
   at_home(() => {
-    expect run_command("say Tea is ready. Come down.").stdout == "Tea is ready.\nCome down.\n"
-    expect run_command("say", input: "It rains.").stdout == "It rains.\n"
+    expect run_command("say Tea is ready. Come down.") == CommandResult {}
+    expect run_command("say", input: [0x43, 0x61, 0x66, 0xe9]) == CommandResult {}
     expect run_command("say", input: " \n")
       == CommandResult { exit_code: 2, stderr: "voice: there's nothing to say\n" }
+    expect Ear.transcript() == ["Tea is ready.", "Come down.", "Caf\u{fffd}"]
+  })
+}
+
+test "copies that start together speak one at a time" with scenarios {
+  at_home(() => {
+    copies = [start_command("say Book."), start_command("say Mail."), start_command("say Eggs.")]
+    expect exit_codes(copies) == [0, 0, 0]
+    expect Ear.transcript().sorted() == ["Book.", "Eggs.", "Mail."]
+  })
+}
+
+test "a speech program that fails or hangs is reported, and doesn't hold up the rest"
+    with scenarios {
+  at_home(() => {
+    expect run_command("say Fail. Next.") == CommandResult {
+      exit_code: 1,
+      stderr: "voice: the speech program failed with exit code 7\n",
+    }
+
+    stuck = start_command("say Hang.")
+    wait(1s)
+    expect exit_codes([stuck, start_command("say Mail.")]) == [1, 0]
+    expect stuck.stderr() == "voice: the speech program got stuck\n"
+    expect Ear.transcript() == ["Hang. (cut)", "Mail."]
   })
 }

@@ -1,5 +1,15 @@
 #!/bin/sh
-# Tries the built program, $PROGRAM. It runs in an empty folder.
+# Tries the built program, $PROGRAM, with real processes, locks and signals.
 set -eu
+. "$(dirname "$0")/helpers.sh"
 
-[ "$("$PROGRAM" say One. Two.)" = "$(printf 'One.\nTwo.')" ]
+"$PROGRAM" say 'One. $(Two) --three.'
+expect_heard 'One.' '$(Two) --three.'
+
+# A killed copy's speech program ignores SIGTERM, and the next copy still waits for its end.
+sed -i '2i trap "" TERM' .config/voice/speak
+PACE=60 "$PROGRAM" say Book. &
+await Book.
+kill -KILL $!
+"$PROGRAM" say Mail.
+expect_heard Book. Mail.

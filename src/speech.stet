@@ -1,0 +1,89 @@
+// Runs the user's speech program, and keeps two runs of it from overlapping.
+import exec
+import io
+import net
+import settings
+import system
+import tasks
+
+// How long a speech program has to fall silent, between SIGTERM and SIGKILL.
+const grace = 500ms
+
+// The right to run the speech program. It's a lock on a file that every copy shares.
+pub type Turn { lock: io.Lock }
+
+pub data Failed { reason: LogLine }
+
+pub Failed is Shown {
+  fn text(self) -> LogLine { "the speech program {@reason}" }
+}
+
+// Returns none if someone else is speaking for all of `wait`.
+pub fn take_turn(lock_file: Path, wait: Duration) -> Turn? {
+  lock = io.lock(lock_file, wait) catch io.Error { reason: :busy, .. } { return none }
+  Turn { lock }
+}
+
+// Speaks one line, and returns once the speech program and all that it started have ended.
+pub fn Turn.speak(self, line: Str) {
+  child = @start_program()
+  match tasks.limit_waits(time_limit(line), () => feed(child, line)) {
+    :exited(0) => {}
+    :exited(code) => fail Failed { reason: "failed with exit code {code}" }
+    :killed(signal) => fail Failed { reason: "was killed by signal {signal}" }
+    :timed_out => {
+      _ = exec.stop(child, :term, grace)
+      fail Failed { reason: "got stuck" }
+    }
+    :gone => panic("nothing else waits for the child")
+  }
+}
+
+// No voice is this slow, so a program that takes longer is stuck and would silence everything.
+fn time_limit(line: Str) -> Duration { 1m + 1s * line.size }
+
+// The user's choice is a file and not a variable, so that it also reaches a program that cron runs.
+fn command() -> Command {
+  if settings.path("HOME/.config/voice/speak") is some(script)
+      and io.stat_no_follow(script) is not none {
+    return settings.program("HOME/.config/voice/speak") else panic("HOME is set")
+  }
+
+  "espeak-ng"
+}
+
+// The child's process tree gets a copy of the lock. So it's held for as long as anything there can
+// make a sound, even if this program is killed.
+fn Turn.start_program(self) -> exec.Child {
+  lock = match Exec.from_file(@lock.file, 0) {
+    :ok(shared_lock) => shared_lock
+    :failed(e) => fail Failed { reason: "can't be given the lock: {e}" }
+  }
+
+  options = exec.Start {
+    input: :pipe,
+    error: :inherit,
+    extra_fds: [lock.id()],
+    group: :tree(0s),
+    parent_death_signal: :term,
+    ends_group: :after(grace),
+    input_permit: exec.any_input(),  // It reads its input as words to speak.
+  }
+
+  match exec.start(command(), options) {
+    :started(child) => child
+    :not_runnable => fail Failed { reason: "is neither a binary nor a script that begins with #!" }
+    :failed(:missing) => fail Failed {
+      reason: "is missing: install espeak-ng, or write ~/.config/voice/speak",
+    }
+    :failed(e) => fail Failed { reason: "didn't start: {e}" }
+  }
+}
+
+fn feed(child: exec.Child, line: Str) -> exec.StopResult {
+  input = Exec.stream(child, :input) else panic("the input is a pipe")
+
+  // If the program has closed its input, its exit code says what went wrong.
+  if Net.write(input, "{line}\n") is :sent | :closed { Net.close(input) }
+  exec.wait_for_end(child)
+}
