@@ -1,0 +1,94 @@
+// The board that all copies share: which messages are waiting, and how far each has got. This
+// module decides who speaks next, and knows nothing about files or processes.
+import bytes { Bytes }
+
+// A later message has a higher id, and no id is used twice.
+pub type Id = Int
+
+pub table Urgency | rank: Int {
+  low             | 0
+  normal          | 1
+  urgent          | 2
+}
+
+// Why a message wasn't heard to its end.
+pub type Reason = stopped | speech_failed
+
+pub type Status = waiting | missed(Reason)
+
+// `heard` counts the sentences that were spoken to their end, so it's also the next one's index.
+pub data Message {
+  urgency: Urgency,
+  sentence_count: Size,
+  heard: Size = 0,
+  status: Status = :waiting,
+} where heard < sentence_count
+
+pub type Board { pub readonly messages: Map<Id, Message>, next_id: Id }
+  claim every id, _ in @messages { id < @next_id }
+
+pub Board is Bytes { is_saved = true }
+
+pub fn Board.new() -> Board { Board { messages: Map(), next_id: 1 } }
+
+pub fn Board.submit(edit self, take message: Message) -> Id {
+  claim every id, _ in old @messages { id < result }
+  claim @messages.get(result) == old message
+  claim every id: Id { id == result or @messages.get(id) == (old @messages).get(id) }
+
+  id = @next_id
+  @next_id += 1
+  @messages[id] = message
+  id
+}
+
+// Returns the most urgent of the waiting messages, and the earliest if there are several.
+pub fn Board.next_speaker(self) -> Id? {
+  claim (result is none) == every _, message in @messages { message.status is not :waiting }
+  claim if result is some(chosen) {
+    @messages.get(chosen) is some(first)
+      and first.status is :waiting
+      and every id, other in @messages {
+        other.status is not :waiting
+          or other.urgency.rank < first.urgency.rank
+          or (other.urgency == first.urgency and chosen <= id)
+      }
+  }
+
+  @messages.entry_list()
+    .filter(entry => entry.value.status is :waiting)
+    .min_by(entry => (-entry.value.urgency.rank, entry.key))?.key
+}
+
+// Notes that a message's next sentence was spoken to its end. After its last, it leaves the board.
+pub fn Board.finish_sentence(edit self, id: Id) {
+  claim @messages.get(id) == match (old @messages).get(id) {
+    some(was) if was.heard + 1 < was.sentence_count => some(Message { ..was, heard: was.heard + 1 })
+    else => none
+  }
+
+  claim every other: Id {
+    other == id or @messages.get(other) == (old @messages).get(other)
+  }
+
+  edit message = @messages.get(id) else return
+  if message.heard + 1 < message.sentence_count {
+    message.heard += 1
+  } else {
+    @messages.swap_remove(id)
+  }
+}
+
+// Puts a waiting message in the missed list. One that's there already keeps its first reason.
+pub fn Board.miss(edit self, id: Id, reason: Reason) {
+  claim @messages.get(id) == (old @messages).get(id).map(was => {
+    if was.status is :waiting { Message { ..was, status: :missed(reason) } } else { was }
+  })
+
+  claim every other: Id {
+    other == id or @messages.get(other) == (old @messages).get(other)
+  }
+
+  edit message = @messages.get(id) else return
+  if message.status is :waiting { message.status = :missed(reason) }
+}
