@@ -1,18 +1,24 @@
-// voice say [TEXT...]
+// voice say [--urgency LEVEL] [TEXT...]
 //
 // Lets several programs share one speech program, a sentence at a time.
 import cli
 import io
-import settings
 import system
+import ./board { Message, Urgency }
+import ./reader
 import ./sentences
-import ./speech
+import ./store { Store, Ticket }
 
 // Makes your programs take turns speaking.
 type Voice =
-  | say(text: List<Text>)  // speak the text, or standard input if there's none
+  | say(text: List<Text>, Say)  // speak the text, or standard input if there's none
+
+data Say {
+  urgency: Urgency = :normal,  // a more urgent message goes first
+}
 
 Voice is cli.Cli
+Say is cli.Cli { urgency as "-u --urgency" }
 
 // A stray byte in a book or a mail's subject is no reason to leave the rest unsaid.
 fn read_text(operands: [Text]) -> Text {
@@ -25,30 +31,24 @@ fn read_text(operands: [Text]) -> Text {
   bytes.utf8_lossy()
 }
 
-// This ignores XDG_STATE_HOME, which a desktop may set and cron doesn't. Copies that chose
-// different folders would talk over each other.
-fn state_folder() -> Path {
-  folder =
-    settings.path("HOME/.local/state/voice") else fail settings.invalid("HOME", "it isn't set")
-  io.make_private_folders(folder)
-  folder
-}
-
-fn say(operands: [Text]) -> u8 {
+fn say(operands: [Text], options: Say) -> u8 {
   script = sentences.split(read_text(operands))
   if script.is_empty() { return io.report(2, "voice: there's nothing to say") }
-  folder = state_folder()
-  for sentence in script {
-    turn = speech.take_turn("{folder}/speaking.lock", forever) else panic("the wait has no limit")
-    turn.speak(sentence)
-  }
+  message = Message { urgency: options.urgency, sentence_count: script.size }
+  store = Store.open()
+  deliver(store, store.submit(message, script))
+}
 
-  0
+fn deliver(store: Store, ticket: Ticket) -> u8 {
+  match reader.read_aloud(store, ticket) {
+    :heard => 0
+    :missed(reason) => io.report(3, "voice: not heard to its end: {reason}")
+  }
 }
 
 fn run(command: Voice) -> u8 {
   match command {
-    :say(text) => say(text)
+    :say(text, options) => say(text, options)
   }
 }
 

@@ -1,7 +1,7 @@
 // These tests run several copies of the real main on a simulated machine.
 import io
 import tasks
-import server/scenarios { CommandResult, HostProcess, run_command, start_command, wait }
+import server/scenarios { CommandResult, HostProcess, run_command, start_command, wait, write_file }
 
 // One run of the speech program.
 data Utterance { line: Text, is_finished: Bool = false }
@@ -88,5 +88,45 @@ test "a speech program that fails or hangs is reported, and doesn't hold up the 
     expect exit_codes([stuck, start_command("say Mail.")]) == [1, 0]
     expect stuck.stderr() == "voice: the speech program got stuck\n"
     expect Ear.transcript() == ["Hang. (cut)", "Mail."]
+  })
+}
+
+// Starts a copy, and lets it run for a while.
+fn start_and_wait(arguments: Str, time: Duration) -> HostProcess {
+  process = start_command(arguments)
+  wait(time)
+  process
+}
+
+test "a more urgent message goes in between two sentences, and an equal one waits" with scenarios {
+  at_home(() => {
+    book = start_and_wait("say -u low One. Two.", 300ms)
+    poem = start_and_wait("say -u low Poem.", 100ms)
+    mail = start_and_wait("say Mail. From Ann.", 100ms)
+    news = start_command("say News.")
+    expect exit_codes([book, poem, mail, news]) == [0, 0, 0, 0]
+    expect Ear.transcript() == ["One.", "Mail.", "From Ann.", "News.", "Two.", "Poem."]
+  })
+}
+
+test "copies that die, speaking or waiting, don't hold up the rest" with scenarios {
+  at_home(() => {
+    speaking = start_and_wait("say One. Two.", 300ms)
+    waiting = start_and_wait("say Mail.", 100ms)
+    news = start_and_wait("say News.", 100ms)
+    waiting.signal(:kill)
+    speaking.signal(:int)
+    expect news.wait_for_exit(1500ms) == 0
+    expect Ear.transcript() == ["One. (cut)", "News."]
+  })
+}
+
+test "a damaged board is reported, and isn't overwritten" with scenarios {
+  at_home(() => {
+    write_file("/home/al/.local/state/voice/board", "junk")
+    for _ in 0..2 {
+      result = run_command("say Mail.")
+      expect result.exit_code == 1 and result.stderr.contains("is damaged")
+    }
   })
 }

@@ -1,0 +1,37 @@
+// Reads this copy's own message aloud, a sentence for each turn that the board gives it.
+import tasks
+import ./board { Reason }
+import ./speech
+import ./store { Store, Ticket }
+
+// How often a copy looks at the board.
+const poll_interval = 50ms
+
+pub type Outcome = heard | missed(Reason)
+
+// Returns once the message has been heard to its end, or is in the missed list.
+pub fn read_aloud(store: Store, ticket: Ticket) -> Outcome {
+  loop {
+    seen = store.look()
+    message = seen.messages.get(ticket.id) else return :heard
+    if message.status is :missed(reason) { return :missed(reason) }
+
+    if seen.next_speaker() != ticket.id {
+      _ = tasks.sleep(poll_interval)
+    } else if speech.take_turn(store.speaking_lock(), poll_interval) is some(turn) {
+      use_turn(store, ticket, turn) catch speech.Failed(failure) {
+        store.change((edit latest) => latest.miss(ticket.id, :speech_failed))
+        fail failure
+      }
+    }
+  }
+}
+
+fn use_turn(store: Store, ticket: Ticket, turn: speech.Turn) {
+  // The board may have changed while this copy waited for the turn.
+  seen = store.look()
+  if seen.next_speaker() != ticket.id { return }
+
+  turn.speak(ticket.script[seen.messages[ticket.id].heard])
+  store.change((edit latest) => latest.finish_sentence(ticket.id))
+}

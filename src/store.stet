@@ -1,0 +1,91 @@
+// The folder through which the copies coordinate.
+//
+//   board          the Board. It's replaced whole, so reading it needs no lock
+//   board.lock     held while the board is changed
+//   speaking.lock  held while the speech program runs, and taken before board.lock
+//   texts/ID       a message's sentences, one on each line, locked by the copy that submitted it
+//
+// The system releases a lock however its process ends, so a copy that dies has nothing to clean up.
+import bytes
+import error
+import io
+import settings
+import ./board { Board, Id, Message }
+
+pub type Store { folder: Path }
+
+// A message that this copy submitted. Once this is dropped, the message counts as stopped.
+pub type Ticket { pub readonly id: Id, pub readonly script: List<Text>, lock: io.Lock }
+
+// This ignores XDG_STATE_HOME, which a desktop may set and cron doesn't. Copies that chose
+// different folders would talk over each other.
+pub fn Store.open() -> Store {
+  folder =
+    settings.path("HOME/.local/state/voice") else fail settings.invalid("HOME", "it isn't set")
+  io.make_private_folders(folder)
+  io.make_private_folders("{folder}/texts")
+  Store { folder }
+}
+
+pub fn Store.speaking_lock(self) -> Path { "{@folder}/speaking.lock" }
+
+fn Store.text_file(self, id: Id) -> Path { "{@folder}/texts/{id}" }
+
+pub fn Store.submit(self, message: Message, take script: List<Text>) -> Ticket {
+  // The text is saved and locked before the board that names it is, so no copy sees it unowned.
+  (id, lock) = @change((edit board) => {
+    id = board.submit(message)
+    io.save(@text_file(id), script.join("\n"))
+    (id, io.lock(@text_file(id)))
+  })
+
+  Ticket { id, script, lock }
+}
+
+// Returns the board as it stands. Every copy calls this many times a second, so it only takes the
+// lock if the message that's next in line can't be spoken any more.
+pub fn Store.look(self) -> Board {
+  board = @load()
+  if board.next_speaker() is some(id) and not @has_owner(id) {
+    return @change((edit fresh) => copy fresh)
+  }
+
+  board
+}
+
+// Brings the board up to date, applies a change and saves the result, while other changes wait.
+pub fn Store.change<R: Owned, E>(self, apply: fn(edit Board) -> R fails E) -> R {
+  _lock = io.lock("{@folder}/board.lock")
+  was = @load()
+  var board = copy was
+  for id, message in was.messages {
+    if message.status is :waiting and not @has_owner(id) { board.miss(id, :stopped) }
+  }
+
+  answer = apply(edit board)
+  if board != was { io.save("{@folder}/board", bytes.encode(board)) }
+  if was.messages.any((id, _) => not board.messages.has(id)) { @remove_unused_texts(board) }
+  answer
+}
+
+fn Store.load(self) -> Board {
+  file: Path = "{@folder}/board"
+  saved = io.read(file) catch io.Error { reason: :missing, .. } { return Board.new() }
+  bytes.try_decode<Board>(saved)
+    else fail error.other("{file.display()} is damaged: remove it to start with no messages")
+}
+
+// The lock is shared, so that two copies that ask at once don't take each other for the owner.
+fn Store.has_owner(self, id: Id) -> Bool {
+  file = io.open(@text_file(id)) catch io.Error { reason: :missing, .. } { return false }
+  file.lock(0s, shared: true) catch io.Error { reason: :busy, .. } { return true }
+  false
+}
+
+// This also removes whatever a crash has left behind.
+fn Store.remove_unused_texts(self, board: Board) {
+  for name in io.list_names("{@folder}/texts") {
+    if name.to_int() is some(id) and board.messages.has(id) { continue }
+    io.remove("{@folder}/texts/{name}", durable: false)
+  }
+}
