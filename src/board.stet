@@ -60,6 +60,21 @@ pub fn Board.next_speaker(self) -> Id? {
     .min_by(entry => (-entry.value.urgency.rank, entry.key))?.key
 }
 
+// Says whether a message that's being spoken has to stop in the middle of its sentence.
+pub fn Board.must_stop(self, id: Id) -> Bool {
+  claim result
+    == not (@messages.get(id) is some(own)
+      and own.status is :waiting
+      and (own.urgency is :urgent or every _, other in @messages {
+        other.status is not :waiting or other.urgency is not :urgent
+      }))
+
+  message = @messages.get(id) else return true
+  if message.status is not :waiting { return true }
+  first = @next_speaker() else panic("this message is waiting")
+  @messages[first].urgency is :urgent and message.urgency is not :urgent
+}
+
 // Notes that a message's next sentence was spoken to its end. After its last, it leaves the board.
 pub fn Board.finish_sentence(edit self, id: Id) {
   claim @messages.get(id) == match (old @messages).get(id) {

@@ -130,3 +130,21 @@ test "a damaged board is reported, and isn't overwritten" with scenarios {
     }
   })
 }
+
+test "an urgent message cuts in, and the sentence that it cut starts again" with scenarios {
+  at_home(() => {
+    book = start_and_wait("say -u low One. Two. Three.", 1500ms)
+    eggs = start_and_wait("say -u urgent Eggs.", 200ms)
+    expect Ear.transcript() == ["One.", "Two. (cut)", "Eggs. (cut)"]
+    expect exit_codes([book, eggs]) == [0, 0]
+    expect Ear.transcript() == ["One.", "Two. (cut)", "Eggs.", "Two.", "Three."]
+  })
+}
+
+test "an urgent message doesn't cut into another" with scenarios {
+  at_home(() => {
+    eggs = start_and_wait("say -u urgent Eggs. Now.", 300ms)
+    expect exit_codes([eggs, start_command("say -u urgent Door.")]) == [0, 0]
+    expect Ear.transcript() == ["Eggs.", "Now.", "Door."]
+  })
+}

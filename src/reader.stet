@@ -1,11 +1,8 @@
 // Reads this copy's own message aloud, a sentence for each turn that the board gives it.
 import tasks
 import ./board { Reason }
-import ./speech
+import ./speech { poll_interval }
 import ./store { Store, Ticket }
-
-// How often a copy looks at the board.
-const poll_interval = 50ms
 
 pub type Outcome = heard | missed(Reason)
 
@@ -32,6 +29,8 @@ fn use_turn(store: Store, ticket: Ticket, turn: speech.Turn) {
   seen = store.look()
   if seen.next_speaker() != ticket.id { return }
 
-  turn.speak(ticket.script[seen.messages[ticket.id].heard])
-  store.change((edit latest) => latest.finish_sentence(ticket.id))
+  sentence = ticket.script[seen.messages[ticket.id].heard]
+  if turn.speak(sentence, () => store.look().must_stop(ticket.id)) is :finished {
+    store.change((edit latest) => latest.finish_sentence(ticket.id))
+  }
 }

@@ -9,8 +9,13 @@ import tasks
 // How long a speech program has to fall silent, between SIGTERM and SIGKILL.
 const grace = 500ms
 
+// How often a copy looks for a reason to start or stop speaking.
+pub const poll_interval = 50ms
+
 // The right to run the speech program. It's a lock on a file that every copy shares.
 pub type Turn { lock: io.Lock }
+
+pub type Ending = finished | cut_off
 
 pub data Failed { reason: LogLine }
 
@@ -24,18 +29,39 @@ pub fn take_turn(lock_file: Path, wait: Duration) -> Turn? {
   Turn { lock }
 }
 
-// Speaks one line, and returns once the speech program and all that it started have ended.
-pub fn Turn.speak(self, line: Str) {
+// Speaks one line, and keeps asking whether to cut it off. Returns once the speech program and all
+// that it started have ended.
+pub fn Turn.speak<E>(self, line: Str, must_stop: fn() -> Bool fails E) -> Ending {
   child = @start_program()
-  match tasks.limit_waits(time_limit(line), () => feed(child, line)) {
-    :exited(0) => {}
-    :exited(code) => fail Failed { reason: "failed with exit code {code}" }
-    :killed(signal) => fail Failed { reason: "was killed by signal {signal}" }
-    :timed_out => {
-      _ = exec.stop(child, :term, grace)
-      fail Failed { reason: "got stuck" }
+  input = Exec.stream(child, :input) else panic("the input is a pipe")
+  tasks.cancel_when(() => supervise(child, time_limit(line), must_stop), () => feed(input, line))
+}
+
+// This has a task of its own, since a line may not fit in the pipe.
+fn feed(input: net.ConnId, line: Str) {
+  // If the program has closed its input, its exit code says what went wrong.
+  if Net.write(input, "{line}\n") is :sent | :closed { Net.close(input) }
+  _ = tasks.sleep(forever)
+}
+
+fn supervise<E>(child: exec.Child, limit: Duration, must_stop: fn() -> Bool fails E) -> Ending {
+  deadline = Clock.monotonic() + limit
+  loop {
+    match tasks.limit_waits(poll_interval, () => exec.wait_for_end(child)) {
+      :exited(0) => return :finished
+      :exited(code) => fail Failed { reason: "failed with exit code {code}" }
+      :killed(signal) => fail Failed { reason: "was killed by signal {signal}" }
+      :gone => panic("nothing else waits for the child")
+      :timed_out => {}
     }
-    :gone => panic("nothing else waits for the child")
+
+    is_stuck = Clock.monotonic() >= deadline
+    if is_stuck or must_stop() {
+      // A program may exit with 0 when it's told to stop, so its exit code means nothing now.
+      _ = exec.stop(child, :term, grace)
+      if is_stuck { fail Failed { reason: "got stuck" } }
+      return :cut_off
+    }
   }
 }
 
@@ -78,12 +104,4 @@ fn Turn.start_program(self) -> exec.Child {
     }
     :failed(e) => fail Failed { reason: "didn't start: {e}" }
   }
-}
-
-fn feed(child: exec.Child, line: Str) -> exec.StopResult {
-  input = Exec.stream(child, :input) else panic("the input is a pipe")
-
-  // If the program has closed its input, its exit code says what went wrong.
-  if Net.write(input, "{line}\n") is :sent | :closed { Net.close(input) }
-  exec.wait_for_end(child)
 }

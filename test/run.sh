@@ -13,3 +13,11 @@ await Book.
 kill -KILL $!
 "$PROGRAM" say Mail.
 expect_heard Book. Mail.
+
+# A speech program that exits with 0 when it's cut off hasn't finished its sentence.
+sed -i 's/trap "" TERM/trap "exit 0" TERM/' .config/voice/speak
+PACE=2 "$PROGRAM" say --urgency low One. Two. &
+await One.
+"$PROGRAM" say --urgency urgent Eggs.
+wait $!
+expect_heard One. Eggs. One. Two.
