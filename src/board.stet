@@ -16,12 +16,20 @@ pub type Reason = stopped | speech_failed
 
 pub type Status = waiting | missed(Reason)
 
+// A message is `current` from its first line until another message begins one.
+pub type Attention = not_begun | current | interrupted
+
+// What a copy is to speak in one turn.
+pub type Cue = reminder | sentence(index: Size)
+
 // `heard` counts the sentences that were spoken to their end, so it's also the next one's index.
 pub data Message {
+  title: Text? = none,
   urgency: Urgency,
   sentence_count: Size,
   heard: Size = 0,
   status: Status = :waiting,
+  attention: Attention = :not_begun,
 } where heard < sentence_count
 
 pub type Board { pub readonly messages: Map<Id, Message>, next_id: Id }
@@ -58,6 +66,44 @@ pub fn Board.next_speaker(self) -> Id? {
   @messages.entry_list()
     .filter(entry => entry.value.status is :waiting)
     .min_by(entry => (-entry.value.urgency.rank, entry.key))?.key
+}
+
+// Returns what a message is to speak now, or none if it isn't that message's turn.
+pub fn Board.begin_line(edit self, id: Id) -> Cue? {
+  claim (result is not none) == ((old self).next_speaker() == id)
+  claim if result is none { identical(self, old self) }
+
+  // It goes on from its first unfinished sentence, after a reminder if it was interrupted.
+  claim if result is some(cue) {
+    (old @messages).get(id) is some(was)
+      and cue == if was.attention is :interrupted { Cue.reminder } else { Cue.sentence(was.heard) }
+  }
+
+  // Every other message that has begun is now interrupted, and nothing else changes.
+  claim if result is not none {
+    every other: Id {
+      @messages.get(other) == (old @messages).get(other).map(was => Message {
+        ..was,
+        attention: if other == id {
+          :current
+        } else if was.attention is :not_begun {
+          :not_begun
+        } else {
+          :interrupted
+        },
+      })
+    }
+  }
+
+  if @next_speaker() != id { return none }
+  own = @messages[id]
+  cue: Cue = if own.attention is :interrupted { :reminder } else { :sentence(own.heard) }
+  for _, edit message in @messages {
+    if message.attention is :current { message.attention = :interrupted }
+  }
+
+  @messages[id].attention = :current
+  cue
 }
 
 // Says whether a message that's being spoken has to stop in the middle of its sentence.

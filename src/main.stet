@@ -1,4 +1,4 @@
-// voice say [--urgency LEVEL] [TEXT...]
+// voice say [--urgency LEVEL] [--title TITLE] [TEXT...]
 //
 // Lets several programs share one speech program, a sentence at a time.
 import cli
@@ -15,10 +15,13 @@ type Voice =
 
 data Say {
   urgency: Urgency = :normal,  // a more urgent message goes first
+  title: Title?,               // what to call it after an interruption
 }
 
+type Title = Text where not it.is_blank(), "can't be blank"
+
 Voice is cli.Cli
-Say is cli.Cli { urgency as "-u --urgency" }
+Say is cli.Cli { urgency as "-u --urgency", title as "-t --title TITLE" }
 
 // A stray byte in a book or a mail's subject is no reason to leave the rest unsaid.
 fn read_text(operands: [Text]) -> Text {
@@ -34,7 +37,12 @@ fn read_text(operands: [Text]) -> Text {
 fn say(operands: [Text], options: Say) -> u8 {
   script = sentences.split(read_text(operands))
   if script.is_empty() { return io.report(2, "voice: there's nothing to say") }
-  message = Message { urgency: options.urgency, sentence_count: script.size }
+  message = Message {
+    title: options.title.map(title => sentences.words(title).join(" ")),
+    urgency: options.urgency,
+    sentence_count: script.size,
+  }
+
   store = Store.open()
   deliver(store, store.submit(message, script))
 }

@@ -100,12 +100,13 @@ fn start_and_wait(arguments: Str, time: Duration) -> HostProcess {
 
 test "a more urgent message goes in between two sentences, and an equal one waits" with scenarios {
   at_home(() => {
-    book = start_and_wait("say -u low One. Two.", 300ms)
+    book = start_and_wait("say -u low -t Kim One. Two.", 300ms)
     poem = start_and_wait("say -u low Poem.", 100ms)
     mail = start_and_wait("say Mail. From Ann.", 100ms)
     news = start_command("say News.")
     expect exit_codes([book, poem, mail, news]) == [0, 0, 0, 0]
-    expect Ear.transcript() == ["One.", "Mail.", "From Ann.", "News.", "Two.", "Poem."]
+    expect Ear.transcript()
+      == ["One.", "Mail.", "From Ann.", "News.", "Back to Kim.", "Two.", "Poem."]
   })
 }
 
@@ -133,11 +134,11 @@ test "a damaged board is reported, and isn't overwritten" with scenarios {
 
 test "an urgent message cuts in, and the sentence that it cut starts again" with scenarios {
   at_home(() => {
-    book = start_and_wait("say -u low One. Two. Three.", 1500ms)
+    book = start_and_wait("say -u low -t Kim One. Two. Three.", 1500ms)
     eggs = start_and_wait("say -u urgent Eggs.", 200ms)
     expect Ear.transcript() == ["One.", "Two. (cut)", "Eggs. (cut)"]
     expect exit_codes([book, eggs]) == [0, 0]
-    expect Ear.transcript() == ["One.", "Two. (cut)", "Eggs.", "Two.", "Three."]
+    expect Ear.transcript() == ["One.", "Two. (cut)", "Eggs.", "Back to Kim.", "Two.", "Three."]
   })
 }
 
@@ -146,5 +147,20 @@ test "an urgent message doesn't cut into another" with scenarios {
     eggs = start_and_wait("say -u urgent Eggs. Now.", 300ms)
     expect exit_codes([eggs, start_command("say -u urgent Door.")]) == [0, 0]
     expect Ear.transcript() == ["Eggs.", "Now.", "Door."]
+  })
+}
+
+test "a reminder that's cut off or followed by another message is given again" with scenarios {
+  at_home(() => {
+    book = start_and_wait("say -u low -t Kim One.", 500ms)
+    expect run_command("say -u urgent Eggs.").exit_code == 0
+    wait(500ms)
+    expect run_command("say -u urgent Door.").exit_code == 0
+    wait(500ms)
+    expect exit_codes([book, start_command("say Mail.")]) == [0, 0]
+    expect Ear.transcript() == [
+      "One. (cut)", "Eggs.", "Back to Kim. (cut)", "Door.", "Back to Kim.", "Mail.", "Back to Kim.",
+      "One.",
+    ]
   })
 }

@@ -1,8 +1,9 @@
 // Reads this copy's own message aloud, a sentence for each turn that the board gives it.
 import tasks
-import ./board { Reason }
+import ./board { Message, Reason }
 import ./speech { poll_interval }
 import ./store { Store, Ticket }
+import ./wording
 
 pub type Outcome = heard | missed(Reason)
 
@@ -16,7 +17,7 @@ pub fn read_aloud(store: Store, ticket: Ticket) -> Outcome {
     if seen.next_speaker() != ticket.id {
       _ = tasks.sleep(poll_interval)
     } else if speech.take_turn(store.speaking_lock(), poll_interval) is some(turn) {
-      use_turn(store, ticket, turn) catch speech.Failed(failure) {
+      use_turn(store, ticket, message, turn) catch speech.Failed(failure) {
         store.change((edit latest) => latest.miss(ticket.id, :speech_failed))
         fail failure
       }
@@ -24,13 +25,16 @@ pub fn read_aloud(store: Store, ticket: Ticket) -> Outcome {
   }
 }
 
-fn use_turn(store: Store, ticket: Ticket, turn: speech.Turn) {
+fn use_turn(store: Store, ticket: Ticket, message: Message, turn: speech.Turn) {
   // The board may have changed while this copy waited for the turn.
-  seen = store.look()
-  if seen.next_speaker() != ticket.id { return }
+  cue = store.change((edit latest) => latest.begin_line(ticket.id)) else return
+  line = match cue {
+    :reminder => wording.reminder(message, ticket.script)
+    :sentence(index) => ticket.script[index]
+  }
 
-  sentence = ticket.script[seen.messages[ticket.id].heard]
-  if turn.speak(sentence, () => store.look().must_stop(ticket.id)) is :finished {
+  ending = turn.speak(line, () => store.look().must_stop(ticket.id))
+  if ending is :finished and cue is :sentence(_) {
     store.change((edit latest) => latest.finish_sentence(ticket.id))
   }
 }

@@ -16,8 +16,8 @@ expect_heard Book. Mail.
 
 # A speech program that exits with 0 when it's cut off hasn't finished its sentence.
 sed -i 's/trap "" TERM/trap "exit 0" TERM/' .config/voice/speak
-PACE=2 "$PROGRAM" say --urgency low One. Two. &
+PACE=2 "$PROGRAM" say --urgency low --title Kim One. Two. &
 await One.
 "$PROGRAM" say --urgency urgent Eggs.
 wait $!
-expect_heard One. Eggs. One. Two.
+expect_heard One. Eggs. 'Back to Kim.' One. Two.
