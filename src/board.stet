@@ -5,6 +5,10 @@ import bytes { Bytes }
 // A later message has a higher id, and no id is used twice.
 pub type Id = Int
 
+// The time since the machine started. It goes on during sleep, and doesn't jump when the date is
+// set. No message waits through a restart, since its copy doesn't survive one.
+pub type Uptime = Duration
+
 pub table Urgency | rank: Int {
   low             | 0
   normal          | 1
@@ -12,7 +16,7 @@ pub table Urgency | rank: Int {
 }
 
 // Why a message wasn't heard to its end.
-pub type Reason = stopped | speech_failed
+pub type Reason = expired | superseded | stopped | speech_failed
 
 pub type Status = waiting | missed(Reason)
 
@@ -26,11 +30,17 @@ pub type Cue = reminder | sentence(index: Size)
 pub data Message {
   title: Text? = none,
   urgency: Urgency,
+  topic: Text? = none,
+  expires_at: Uptime? = none,
   sentence_count: Size,
   heard: Size = 0,
   status: Status = :waiting,
   attention: Attention = :not_begun,
 } where heard < sentence_count
+
+pub fn Message.is_overdue(self, now: Uptime) -> Bool {
+  @status is :waiting and @expires_at is some(expiry) and now >= expiry
+}
 
 pub type Board { pub readonly messages: Map<Id, Message>, next_id: Id }
   claim every id, _ in @messages { id < @next_id }
@@ -39,15 +49,48 @@ pub Board is Bytes { is_saved = true }
 
 pub fn Board.new() -> Board { Board { messages: Map(), next_id: 1 } }
 
+// Adds a message, which supersedes any that's waiting with the same topic.
 pub fn Board.submit(edit self, take message: Message) -> Id {
   claim every id, _ in old @messages { id < result }
   claim @messages.get(result) == old message
-  claim every id: Id { id == result or @messages.get(id) == (old @messages).get(id) }
+  claim every id: Id {
+    id == result
+      or @messages.get(id) == (old @messages).get(id).map(was => {
+        if was.status is :waiting and was.topic is not none and was.topic == (old message).topic {
+          Message { ..was, status: :missed(:superseded) }
+        } else {
+          was
+        }
+      })
+  }
+
+  for _, edit earlier in @messages {
+    if earlier.status is :waiting and earlier.topic is some(topic) and message.topic == topic {
+      earlier.status = :missed(:superseded)
+    }
+  }
 
   id = @next_id
   @next_id += 1
   @messages[id] = message
   id
+}
+
+// Puts the messages whose time has run out in the missed list.
+pub fn Board.expire(edit self, now: Uptime) {
+  claim every id: Id {
+    @messages.get(id) == (old @messages).get(id).map(was => {
+      if was.status is :waiting and was.expires_at is some(expiry) and expiry <= now {
+        Message { ..was, status: :missed(:expired) }
+      } else {
+        was
+      }
+    })
+  }
+
+  for _, edit message in @messages {
+    if message.is_overdue(now) { message.status = :missed(:expired) }
+  }
 }
 
 // Returns the most urgent of the waiting messages, and the earliest if there are several.
@@ -69,9 +112,17 @@ pub fn Board.next_speaker(self) -> Id? {
 }
 
 // Returns what a message is to speak now, or none if it isn't that message's turn.
-pub fn Board.begin_line(edit self, id: Id) -> Cue? {
-  claim (result is not none) == ((old self).next_speaker() == id)
+pub fn Board.begin_line(edit self, id: Id, now: Uptime) -> Cue? {
+  claim (result is not none)
+    == old (@next_speaker() == id and @messages.get(id) is some(own) and not own.is_overdue(now))
   claim if result is none { identical(self, old self) }
+
+  // No outdated news is begun.
+  claim if result is not none {
+    @messages.get(id) is some(begun)
+      and begun.status is not :missed(_)
+      and (begun.expires_at is none or (begun.expires_at is some(expiry) and now < expiry))
+  }
 
   // It goes on from its first unfinished sentence, after a reminder if it was interrupted.
   claim if result is some(cue) {
@@ -97,6 +148,7 @@ pub fn Board.begin_line(edit self, id: Id) -> Cue? {
 
   if @next_speaker() != id { return none }
   own = @messages[id]
+  if own.is_overdue(now) { return none }
   cue: Cue = if own.attention is :interrupted { :reminder } else { :sentence(own.heard) }
   for _, edit message in @messages {
     if message.attention is :current { message.attention = :interrupted }

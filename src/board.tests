@@ -25,3 +25,12 @@ test "a missed message gives way, and keeps its place and its first reason" {
   expect board.next_speaker() is none
   expect board.messages[book].heard == 1 and board.messages[book].status == :missed(:speech_failed)
 }
+
+test "a message expires at its very moment, even if the board hasn't been brought up to date" {
+  var board = Board.new()
+  eggs = board.submit(Message { ..message(:urgent), expires_at: 5s })
+  expect board.begin_line(eggs, 5s - 1us) == :sentence(0)
+  expect board.begin_line(eggs, 5s) is none
+  board.expire(5s)
+  expect board.messages[eggs].status == :missed(:expired)
+}

@@ -1,4 +1,4 @@
-// voice say [--urgency LEVEL] [--title TITLE] [TEXT...]
+// voice say [--urgency LEVEL] [--title TITLE] [--topic TOPIC] [--expires DURATION] [TEXT...]
 //
 // Lets several programs share one speech program, a sentence at a time.
 import cli
@@ -7,21 +7,29 @@ import system
 import ./board { Message, Urgency }
 import ./reader
 import ./sentences
-import ./store { Store, Ticket }
+import ./store { Store, Ticket, uptime }
 
 // Makes your programs take turns speaking.
 type Voice =
   | say(text: List<Text>, Say)  // speak the text, or standard input if there's none
 
 data Say {
-  urgency: Urgency = :normal,  // a more urgent message goes first
-  title: Title?,               // what to call it after an interruption
+  urgency: Urgency = :normal,  // a more urgent message goes first, and an urgent one cuts in
+  title: Name?,  // what to call it after an interruption
+  topic: Name?,  // supersede any unfinished message that has this topic
+  expires: Duration?,  // give up if it hasn't been heard within this time, such as 90s or 10m
 }
 
-type Title = Text where not it.is_blank(), "can't be blank"
+type Name = Text where not it.is_blank(), "can't be blank"
 
 Voice is cli.Cli
-Say is cli.Cli { urgency as "-u --urgency", title as "-t --title TITLE" }
+
+Say is cli.Cli {
+  urgency as "-u --urgency"
+  title as "-t --title TITLE"
+  topic as "--topic TOPIC"
+  expires as "-e --expires DURATION"
+}
 
 // A stray byte in a book or a mail's subject is no reason to leave the rest unsaid.
 fn read_text(operands: [Text]) -> Text {
@@ -40,6 +48,8 @@ fn say(operands: [Text], options: Say) -> u8 {
   message = Message {
     title: options.title.map(title => sentences.words(title).join(" ")),
     urgency: options.urgency,
+    topic: options.topic,
+    expires_at: options.expires.map(time => uptime() + time),
     sentence_count: script.size,
   }
 

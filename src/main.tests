@@ -1,7 +1,9 @@
 // These tests run several copies of the real main on a simulated machine.
 import io
 import tasks
-import server/scenarios { CommandResult, HostProcess, run_command, start_command, wait, write_file }
+import server/scenarios {
+  CommandResult, HostProcess, move_clock, run_command, start_command, wait, write_file,
+}
 
 // One run of the speech program.
 data Utterance { line: Text, is_finished: Bool = false }
@@ -162,5 +164,39 @@ test "a reminder that's cut off or followed by another message is given again" w
       "One. (cut)", "Eggs.", "Back to Kim. (cut)", "Door.", "Back to Kim.", "Mail.", "Back to Kim.",
       "One.",
     ]
+  })
+}
+
+test "a message that expires is never begun, and is cut off if it has begun" with scenarios {
+  at_home(() => {
+    door = start_and_wait("say -u urgent Door. Now.", 100ms)
+    expect run_command("say --expires 1s Mail.")
+      == CommandResult { exit_code: 3, stderr: "voice: not heard to its end: expired\n" }
+    expect exit_codes([door]) == [0]
+    expect run_command("say --expires 1500ms Bus. Soon. Run.").exit_code == 3
+    expect run_command("say --expires 0s Late.").exit_code == 3
+    expect run_command("say --expires 1000000h Early.").exit_code == 0
+    expect Ear.transcript() == ["Door.", "Now.", "Bus.", "Soon. (cut)", "Early."]
+  })
+}
+
+test "setting the date neither expires a message nor prolongs it" with scenarios {
+  at_home(() => {
+    bus = start_and_wait("say --expires 1500ms Bus. Soon.", 100ms)
+    move_clock(each(24h, -24h))
+    expect exit_codes([bus]) == [3]
+    expect Ear.transcript() == ["Bus.", "Soon. (cut)"]
+  })
+}
+
+test "a message supersedes the unfinished ones with its topic, and no others" with scenarios {
+  at_home(() => {
+    one = start_and_wait("say --topic mail One letter.", 300ms)
+    rain = start_and_wait("say --topic weather Rain.", 100ms)
+    two = start_and_wait("say --topic mail Two letters.", 100ms)
+    three = start_command("say --topic mail Three letters.")
+    expect exit_codes([one, rain, two, three]) == [3, 0, 3, 0]
+    expect two.stderr() == "voice: not heard to its end: superseded\n"
+    expect Ear.transcript() == ["One letter. (cut)", "Rain.", "Three letters."]
   })
 }

@@ -2,7 +2,7 @@
 import tasks
 import ./board { Message, Reason }
 import ./speech { poll_interval }
-import ./store { Store, Ticket }
+import ./store { Store, Ticket, uptime }
 import ./wording
 
 pub type Outcome = heard | missed(Reason)
@@ -27,7 +27,7 @@ pub fn read_aloud(store: Store, ticket: Ticket) -> Outcome {
 
 fn use_turn(store: Store, ticket: Ticket, message: Message, turn: speech.Turn) {
   // The board may have changed while this copy waited for the turn.
-  cue = store.change((edit latest) => latest.begin_line(ticket.id)) else return
+  cue = store.change((edit latest) => latest.begin_line(ticket.id, uptime())) else return
   line = match cue {
     :reminder => wording.reminder(message, ticket.script)
     :sentence(index) => ticket.script[index]

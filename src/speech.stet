@@ -32,6 +32,7 @@ pub fn take_turn(lock_file: Path, wait: Duration) -> Turn? {
 // Speaks one line, and keeps asking whether to cut it off. Returns once the speech program and all
 // that it started have ended.
 pub fn Turn.speak<E>(self, line: Str, must_stop: fn() -> Bool fails E) -> Ending {
+  if must_stop() { return :cut_off }
   child = @start_program()
   input = Exec.stream(child, :input) else panic("the input is a pipe")
   tasks.cancel_when(() => supervise(child, time_limit(line), must_stop), () => feed(input, line))

@@ -10,12 +10,15 @@ import bytes
 import error
 import io
 import settings
-import ./board { Board, Id, Message }
+import unix
+import ./board { Board, Id, Message, Uptime }
 
 pub type Store { folder: Path }
 
 // A message that this copy submitted. Once this is dropped, the message counts as stopped.
 pub type Ticket { pub readonly id: Id, pub readonly script: List<Text>, lock: io.Lock }
+
+pub fn uptime() -> Uptime { Process.read_clock(:since_boot) / 1000 * 1us }
 
 // This ignores XDG_STATE_HOME, which a desktop may set and cron doesn't. Copies that chose
 // different folders would talk over each other.
@@ -43,14 +46,13 @@ pub fn Store.submit(self, message: Message, take script: List<Text>) -> Ticket {
 }
 
 // Returns the board as it stands. Every copy calls this many times a second, so it only takes the
-// lock if the message that's next in line can't be spoken any more.
+// lock if a message has expired, or the one that's next in line has lost its copy.
 pub fn Store.look(self) -> Board {
   board = @load()
-  if board.next_speaker() is some(id) and not @has_owner(id) {
-    return @change((edit fresh) => copy fresh)
-  }
-
-  board
+  now = uptime()
+  is_stale = board.messages.any((_, message) => message.is_overdue(now))
+    or (board.next_speaker() is some(id) and not @has_owner(id))
+  if is_stale { @change((edit fresh) => copy fresh) } else { board }
 }
 
 // Brings the board up to date, applies a change and saves the result, while other changes wait.
@@ -62,6 +64,7 @@ pub fn Store.change<R: Owned, E>(self, apply: fn(edit Board) -> R fails E) -> R 
     if message.status is :waiting and not @has_owner(id) { board.miss(id, :stopped) }
   }
 
+  board.expire(uptime())
   answer = apply(edit board)
   if board != was { io.save("{@folder}/board", bytes.encode(board)) }
   if was.messages.any((id, _) => not board.messages.has(id)) { @remove_unused_texts(board) }
