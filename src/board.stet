@@ -20,9 +20,6 @@ pub type Reason = expired | superseded | stopped | speech_failed
 
 pub type Status = waiting | missed(Reason)
 
-// A message is `current` from its first line until another message begins one.
-pub type Attention = not_begun | current | interrupted
-
 // What a copy is to speak in one turn.
 pub type Cue = reminder | sentence(index: Size)
 
@@ -35,14 +32,14 @@ pub data Message {
   sentence_count: Size,
   heard: Size = 0,
   status: Status = :waiting,
-  attention: Attention = :not_begun,
+  has_begun: Bool = false,
 } where heard < sentence_count
 
 pub fn Message.is_overdue(self, now: Uptime) -> Bool {
   @status is :waiting and @expires_at is some(expiry) and now >= expiry
 }
 
-pub type Board { pub readonly messages: Map<Id, Message>, next_id: Id }
+pub type Board { pub readonly messages: Map<Id, Message>, next_id: Id, last_speaker: Id? = none }
   claim every id, _ in @messages { id < @next_id }
 
 pub Board is Bytes { is_saved = true }
@@ -126,36 +123,29 @@ pub fn Board.begin_line(edit self, id: Id, now: Uptime) -> Cue? {
 
   // It goes on from its first unfinished sentence, after a reminder if it was interrupted.
   claim if result is some(cue) {
-    (old @messages).get(id) is some(was)
-      and cue == if was.attention is :interrupted { Cue.reminder } else { Cue.sentence(was.heard) }
-  }
-
-  // Every other message that has begun is now interrupted, and nothing else changes.
-  claim if result is not none {
-    every other: Id {
-      @messages.get(other) == (old @messages).get(other).map(was => Message {
-        ..was,
-        attention: if other == id {
-          :current
-        } else if was.attention is :not_begun {
-          :not_begun
-        } else {
-          :interrupted
-        },
-      })
+    (old @messages).get(id) is some(was) and match cue {
+      :reminder => was.has_begun and old @last_speaker != id
+      :sentence(index) => index == was.heard and (not was.has_begun or old @last_speaker == id)
     }
   }
 
-  if @next_speaker() != id { return none }
-  own = @messages[id]
-  if own.is_overdue(now) { return none }
-  cue: Cue = if own.attention is :interrupted { :reminder } else { :sentence(own.heard) }
-  for _, edit message in @messages {
-    if message.attention is :current { message.attention = :interrupted }
+  claim if result is not none {
+    @last_speaker == id
+      and @messages.get(id)
+        == (old @messages).get(id).map(was => Message { ..was, has_begun: true })
   }
 
-  @messages[id].attention = :current
-  cue
+  claim every other: Id {
+    other == id or @messages.get(other) == (old @messages).get(other)
+  }
+
+  if @next_speaker() != id { return none }
+  edit message = @messages[id]
+  if message.is_overdue(now) { return none }
+  was_interrupted = message.has_begun and @last_speaker != id
+  message.has_begun = true
+  @last_speaker = id
+  if was_interrupted { :reminder } else { :sentence(message.heard) }
 }
 
 // Says whether a message that's being spoken has to stop in the middle of its sentence.
