@@ -16,7 +16,12 @@ pub table Urgency | rank: Int {
 }
 
 // Why a message wasn't heard to its end.
-pub type Reason = expired | superseded | stopped | speech_failed
+pub table Reason | phrase: Str {
+  expired        | "expired"
+  superseded     | "was replaced by newer news"
+  stopped        | "was stopped"
+  speech_failed  | "couldn't be spoken"
+}
 
 pub type Status = waiting | missed(Reason)
 
@@ -29,6 +34,8 @@ pub data Message {
   urgency: Urgency,
   topic: Text? = none,
   expires_at: Uptime? = none,
+  submitted: Moment,
+  is_report: Bool = false,  // It's the missed list, being read aloud.
   sentence_count: Size,
   heard: Size = 0,
   status: Status = :waiting,
@@ -182,16 +189,23 @@ pub fn Board.finish_sentence(edit self, id: Id) {
   }
 }
 
-// Puts a waiting message in the missed list. One that's there already keeps its first reason.
+// Puts a waiting message in the missed list. One that's there already keeps its first reason. A
+// report is dropped instead, since all that it had to say is still in the list.
 pub fn Board.miss(edit self, id: Id, reason: Reason) {
-  claim @messages.get(id) == (old @messages).get(id).map(was => {
-    if was.status is :waiting { Message { ..was, status: :missed(reason) } } else { was }
-  })
+  claim @messages.get(id) == match (old @messages).get(id) {
+    some(was) if was.is_report => none
+    some(was) if was.status is :waiting => some(Message { ..was, status: :missed(reason) })
+    else => (old @messages).get(id)
+  }
 
   claim every other: Id {
     other == id or @messages.get(other) == (old @messages).get(other)
   }
 
   edit message = @messages.get(id) else return
-  if message.status is :waiting { message.status = :missed(reason) }
+  if message.is_report {
+    @messages.swap_remove(id)
+  } else if message.status is :waiting {
+    message.status = :missed(reason)
+  }
 }

@@ -1,5 +1,5 @@
 fn message(urgency: Urgency, sentence_count: Size = 1) -> Message {
-  Message { urgency, sentence_count }
+  Message { urgency, submitted: Moment.epoch(), sentence_count }
 }
 
 test "the most urgent message goes first, and equal ones go in the order that they came" {

@@ -1,4 +1,5 @@
 // voice say [--urgency LEVEL] [--title TITLE] [--topic TOPIC] [--expires DURATION] [TEXT...]
+// voice missed [--print]
 //
 // Lets several programs share one speech program, a sentence at a time.
 import cli
@@ -8,16 +9,22 @@ import ./board { Message, Urgency }
 import ./reader
 import ./sentences
 import ./store { Store, Ticket, uptime }
+import ./wording
 
 // Makes your programs take turns speaking.
 type Voice =
   | say(text: List<Text>, Say)  // speak the text, or standard input if there's none
+  | missed(Missed)              // speak the missed list, newest first
 
 data Say {
   urgency: Urgency = :normal,  // a more urgent message goes first, and an urgent one cuts in
   title: Name?,  // what to call it after an interruption
   topic: Name?,  // supersede any unfinished message that has this topic
   expires: Duration?,  // give up if it hasn't been heard within this time, such as 90s or 10m
+}
+
+data Missed {
+  print: Bool,  // print it instead
 }
 
 type Name = Text where not it.is_blank(), "can't be blank"
@@ -50,6 +57,7 @@ fn say(operands: [Text], options: Say) -> u8 {
     urgency: options.urgency,
     topic: options.topic,
     expires_at: options.expires.map(time => uptime() + time),
+    submitted: Clock.now(),
     sentence_count: script.size,
   }
 
@@ -57,16 +65,36 @@ fn say(operands: [Text], options: Say) -> u8 {
   deliver(store, store.submit(message, script))
 }
 
+fn tell_missed(options: Missed) -> u8 {
+  store = Store.open()
+  script = wording.report(store.missed(), Clock.now())
+  if options.print {
+    io.write_stdout("{script.join("\n")}\n")
+    return 0
+  }
+
+  report = Message {
+    title: "what you missed",
+    urgency: :normal,
+    submitted: Clock.now(),
+    is_report: true,
+    sentence_count: script.size,
+  }
+
+  deliver(store, store.submit(report, script))
+}
+
 fn deliver(store: Store, ticket: Ticket) -> u8 {
   match reader.read_aloud(store, ticket) {
     :heard => 0
-    :missed(reason) => io.report(3, "voice: not heard to its end: {reason}")
+    :missed(reason) => io.report(3, "voice: the message {system.unquoted_line(reason.phrase)}")
   }
 }
 
 fn run(command: Voice) -> u8 {
   match command {
     :say(text, options) => say(text, options)
+    :missed(options) => tell_missed(options)
   }
 }
 

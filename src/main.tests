@@ -171,7 +171,7 @@ test "a message that expires is never begun, and is cut off if it has begun" wit
   at_home(() => {
     door = start_and_wait("say -u urgent Door. Now.", 100ms)
     expect run_command("say --expires 1s Mail.")
-      == CommandResult { exit_code: 3, stderr: "voice: not heard to its end: expired\n" }
+      == CommandResult { exit_code: 3, stderr: "voice: the message expired\n" }
     expect exit_codes([door]) == [0]
     expect run_command("say --expires 1500ms Bus. Soon. Run.").exit_code == 3
     expect run_command("say --expires 0s Late.").exit_code == 3
@@ -196,7 +196,56 @@ test "a message supersedes the unfinished ones with its topic, and no others" wi
     two = start_and_wait("say --topic mail Two letters.", 100ms)
     three = start_command("say --topic mail Three letters.")
     expect exit_codes([one, rain, two, three]) == [3, 0, 3, 0]
-    expect two.stderr() == "voice: not heard to its end: superseded\n"
+    expect two.stderr() == "voice: the message was replaced by newer news\n"
     expect Ear.transcript() == ["One letter. (cut)", "Rain.", "Three letters."]
+  })
+}
+
+fn missed_list() -> List<Text> {
+  result = run_command("missed --print")
+  expect result.exit_code == 0
+  result.stdout.lines().map(line => copy line)
+}
+
+test "whatever wasn't heard is in the missed list, with the reason" with scenarios {
+  at_home(() => {
+    expect missed_list() == ["You haven't missed anything."]
+    expect run_command("say -t Timer -e 0s Eggs.").exit_code == 3
+    wait(5m)
+    expect run_command("say Fail.").exit_code == 1
+    start_and_wait("say Rain.", 300ms).signal(:term)
+    _ = start_and_wait("say --topic mail One letter.", 300ms)
+    expect run_command("say --topic mail Two letters.").exit_code == 0
+    expect missed_list() == [
+      "You missed 4 messages.",
+      "A message, from a moment ago, was replaced by newer news.",
+      "One letter.",
+      "A message, from a moment ago, was stopped.",
+      "Rain.",
+      "A message, from a moment ago, couldn't be spoken.",
+      "Fail.",
+      "Timer, from 5 minutes ago, expired.",
+      "Eggs.",
+    ]
+  })
+}
+
+test "the missed list takes its turn like any message, and stays as it was" with scenarios {
+  at_home(() => {
+    expect run_command("say -t Timer -e 0s Eggs.").exit_code == 3
+    list = missed_list()
+    start_and_wait("missed", 300ms).signal(:int)
+    asking = start_and_wait("missed", 1500ms)
+    expect exit_codes([asking, start_command("say -u urgent Door.")]) == [0, 0]
+    expect Ear.transcript() == [
+      "You missed 1 message. (cut)",
+      "You missed 1 message.",
+      "Timer, from a moment ago, expired. (cut)",
+      "Door.",
+      "Back to what you missed.",
+      "Timer, from a moment ago, expired.",
+      "Eggs.",
+    ]
+    expect missed_list() == list
   })
 }

@@ -11,12 +11,15 @@ import error
 import io
 import settings
 import unix
-import ./board { Board, Id, Message, Uptime }
+import ./board { Board, Id, Message, Reason, Uptime }
 
 pub type Store { folder: Path }
 
 // A message that this copy submitted. Once this is dropped, the message counts as stopped.
 pub type Ticket { pub readonly id: Id, pub readonly script: List<Text>, lock: io.Lock }
+
+// An entry of the missed list.
+pub data Missed { id: Id, message: Message, reason: Reason, script: List<Text> }
 
 pub fn uptime() -> Uptime { Process.read_clock(:since_boot) / 1000 * 1us }
 
@@ -43,6 +46,27 @@ pub fn Store.submit(self, message: Message, take script: List<Text>) -> Ticket {
   })
 
   Ticket { id, script, lock }
+}
+
+// Returns the missed list, newest first.
+pub fn Store.missed(self) -> List<Missed> {
+  @change((edit board) => {
+    var entries = List<Missed>()
+    for id, message in board.messages {
+      if message.status is :missed(reason) {
+        entries.push(Missed { id, message, reason, script: @read_script(id, message) })
+      }
+    }
+
+    entries.sorted_by(entry => -entry.id)
+  })
+}
+
+fn Store.read_script(self, id: Id, message: Message) -> List<Text> {
+  file = @text_file(id)
+  script = io.read_text(file).lines().map(line => copy line)
+  if script.size != message.sentence_count { fail error.other("{file.display()} is damaged") }
+  script
 }
 
 // Returns the board as it stands. Every copy calls this many times a second, so it only takes the

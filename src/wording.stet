@@ -2,16 +2,55 @@
 import unicode
 import ./board { Message }
 import ./sentences
+import ./store { Missed }
+
+// The missed list only names a message that's longer than this, which takes about 40 s to speak.
+const max_quoted_chars = 600
 
 // Returns the line that comes before an interrupted message goes on.
-pub fn reminder(message: Message, script: [Text]) -> Text { "Back to {name(message, script)}." }
+pub fn reminder(message: Message, script: [Text]) -> Text {
+  if message.title is some(title) { return "Back to {title}." }
+  "Back to the message that begins: {opening(script)}."
+}
 
-// A message with no title goes by its opening words.
-fn name(message: Message, script: [Text]) -> Text {
-  if message.title is some(title) { return title }
+// Returns the lines that tell the listener what he missed.
+pub fn report(entries: [Missed], now: Moment) -> List<Text> {
+  if entries.is_empty() { return ["You haven't missed anything."] }
+  var lines: List<Text> = ["You missed {entries.size.with_noun("message", "messages")}."]
+  for entry in entries {
+    message = entry.message
+
+    // This comes first, so that old news isn't taken for new.
+    name = message.title else "A message"
+    lines.push("{name}, from {age(now - message.submitted)}, {entry.reason.phrase}.")
+    if is_quoted(entry) {
+      lines.extend(entry.script)
+    } else {
+      if message.title is none { lines.push("It begins: {opening(entry.script)}.") }
+      left = message.sentence_count - message.heard
+      lines.push("It has {left.with_noun("sentence", "sentences")} left.")
+    }
+  }
+
+  lines
+}
+
+// Says whether the report has all of an entry's text.
+pub fn is_quoted(entry: Missed) -> Bool {
+  entry.script.sum(sentence => sentence.char_count()) <= max_quoted_chars
+}
+
+fn opening(script: [Text]) -> Text {
   words = sentences.words(script[0]).first_items(6).join(" ")
 
   // Some languages have no spaces, so the words alone may not keep it short.
-  opening = unicode.first_graphemes(words, 60)
-  "the message that begins: {opening.trim_suffix(".")}"
+  unicode.first_graphemes(words, 60).trim_suffix(".")
+}
+
+fn age(time: Duration) -> Text {
+  if time < 0s { return "earlier" }  // The date has been set back.
+  if time < 1m { return "a moment ago" }
+  if time < 1h { return "{(time / 1m).with_noun("minute", "minutes")} ago" }
+  if time < 48h { return "{(time / 1h).with_noun("hour", "hours")} ago" }
+  "{time / 24h} days ago"
 }
