@@ -209,3 +209,47 @@ pub fn Board.miss(edit self, id: Id, reason: Reason) {
     message.status = :missed(reason)
   }
 }
+
+// Returns the latest low-urgency message that was left unfinished and can't be out of date.
+pub fn Board.unfinished_reading(self) -> Id? {
+  claim if result is some(id) {
+    @messages.get(id) is some(reading)
+      and reading.expires_at is none
+      and reading.status is :missed(:stopped) | :missed(:speech_failed)
+  }
+
+  @messages.entry_list()
+    .filter(entry => {
+      entry.value.urgency is :low
+        and entry.value.expires_at is none
+        and entry.value.status is :missed(:stopped) | :missed(:speech_failed)
+    })
+    .max_by(entry => entry.key)?.key
+}
+
+// Puts a missed message back in line under a new id, since its first copy may not have exited yet.
+// The listener asked for it, so it no longer expires, and it has no topic to supersede newer news.
+pub fn Board.resume(edit self, id: Id) -> Id? {
+  claim (result is not none) == ((old @messages).get(id) is some(was) and was.status is :missed(_))
+  claim if result is some(new_id) {
+    (old @messages).get(id) is some(was)
+      and @messages.get(new_id) is some(again)
+      and again.status is :waiting
+      and again.has_begun
+      and again.heard == was.heard
+      and again.sentence_count == was.sentence_count
+      and not (old @messages).has(new_id)
+      and not @messages.has(id)
+  }
+
+  claim every other: Id {
+    (result is some(new_id) and (other == id or other == new_id))
+      or @messages.get(other) == (old @messages).get(other)
+  }
+
+  was = try @messages.get(id)
+  if was.status is not :missed(_) { return none }
+  again = Message { ..was, topic: none, expires_at: none, status: :waiting, has_begun: true }
+  @messages.swap_remove(id)
+  @submit(again)
+}

@@ -1,5 +1,6 @@
 // voice say [--urgency LEVEL] [--title TITLE] [--topic TOPIC] [--expires DURATION] [TEXT...]
 // voice missed [--print]
+// voice resume [NUMBER]
 //
 // Lets several programs share one speech program, a sentence at a time.
 import cli
@@ -14,7 +15,8 @@ import ./wording
 // Makes your programs take turns speaking.
 type Voice =
   | say(text: List<Text>, Say)  // speak the text, or standard input if there's none
-  | missed(Missed)              // speak the missed list, newest first
+  | missed(Missed)  // speak the missed list, newest first
+  | resume(number: Int?)  // go on with a missed message, or else the latest unfinished reading
 
 data Say {
   urgency: Urgency = :normal,  // a more urgent message goes first, and an urgent one cuts in
@@ -84,10 +86,16 @@ fn tell_missed(options: Missed) -> u8 {
   deliver(store, store.submit(report, script))
 }
 
+fn resume(number: Int?) -> u8 {
+  store = Store.open()
+  deliver(store, store.resume(number))
+}
+
 fn deliver(store: Store, ticket: Ticket) -> u8 {
   match reader.read_aloud(store, ticket) {
     :heard => 0
     :missed(reason) => io.report(3, "voice: the message {system.unquoted_line(reason.phrase)}")
+    :removed => io.report(3, "voice: the message was missed, and has since left the missed list")
   }
 }
 
@@ -95,6 +103,7 @@ fn run(command: Voice) -> u8 {
   match command {
     :say(text, options) => say(text, options)
     :missed(options) => tell_missed(options)
+    :resume(number) => resume(number)
   }
 }
 

@@ -2,7 +2,7 @@
 import io
 import tasks
 import server/scenarios {
-  CommandResult, HostProcess, move_clock, run_command, start_command, wait, write_file,
+  CommandResult, HostProcess, move_clock, power_loss, run_command, start_command, wait, write_file,
 }
 
 // One run of the speech program.
@@ -247,5 +247,37 @@ test "the missed list takes its turn like any message, and stays as it was" with
       "Eggs.",
     ]
     expect missed_list() == list
+  })
+}
+
+test "a reading resumes at its unfinished sentence after a kill or a power cut" with scenarios {
+  at_home(() => {
+    book = start_and_wait("say -u low -t Kim One. Two. Three.", 1500ms)
+    if each(true, false) { power_loss() } else { book.signal(:kill) }
+    expect run_command("resume") == CommandResult {}
+    expect Ear.transcript() == ["One.", "Two. (cut)", "Back to Kim.", "Two.", "Three."]
+    expect missed_list() == ["You haven't missed anything."]
+  })
+}
+
+test "old news is only resumed by its number, and doesn't supersede what's newer" with scenarios {
+  at_home(() => {
+    _ = start_and_wait("say -u low -t Weather --topic weather Rain.", 300ms)
+    start_and_wait("say -u low --topic weather --expires 1s Hail.", 300ms).signal(:kill)
+    expect run_command("resume")
+      == CommandResult { exit_code: 1, stderr: "voice: there's no reading to resume\n" }
+    sun = start_and_wait("say -u low --topic weather Sun.", 300ms)
+    expect run_command("resume 3")
+      == CommandResult { exit_code: 1, stderr: "voice: the missed list has no number 3\n" }
+    expect exit_codes([sun, start_command("resume 1")]) == [0, 0]
+    expect Ear.transcript() == ["Rain. (cut)", "Hail. (cut)", "Sun.", "Back to Weather.", "Rain."]
+  })
+}
+
+test "of two copies that resume the same reading, one reads it" with scenarios {
+  at_home(() => {
+    start_and_wait("say -u low -t Kim One.", 300ms).signal(:kill)
+    expect exit_codes([start_command("resume"), start_command("resume")]).sorted() == [0, 1]
+    expect Ear.transcript() == ["One. (cut)", "Back to Kim.", "One."]
   })
 }

@@ -5,36 +5,40 @@ import ./speech { poll_interval }
 import ./store { Store, Ticket, uptime }
 import ./wording
 
-pub type Outcome = heard | missed(Reason)
+// `removed` means that it was missed, and had left the list again before this copy noticed.
+pub type Outcome = heard | missed(Reason) | removed
 
 // Returns once the message has been heard to its end, or is in the missed list.
 pub fn read_aloud(store: Store, ticket: Ticket) -> Outcome {
   loop {
     seen = store.look()
-    message = seen.messages.get(ticket.id) else return :heard
+    message = seen.messages.get(ticket.id) else return :removed
     if message.status is :missed(reason) { return :missed(reason) }
 
     if seen.next_speaker() != ticket.id {
       _ = tasks.sleep(poll_interval)
     } else if speech.take_turn(store.speaking_lock(), poll_interval) is some(turn) {
-      use_turn(store, ticket, message, turn) catch speech.Failed(failure) {
+      is_done = use_turn(store, ticket, message, turn) catch speech.Failed(failure) {
         store.change((edit latest) => latest.miss(ticket.id, :speech_failed))
         fail failure
       }
+
+      if is_done { return :heard }
     }
   }
 }
 
-fn use_turn(store: Store, ticket: Ticket, message: Message, turn: speech.Turn) {
+// Speaks one line. Returns true if that completes the message.
+fn use_turn(store: Store, ticket: Ticket, message: Message, turn: speech.Turn) -> Bool {
   // The board may have changed while this copy waited for the turn.
-  cue = store.change((edit latest) => latest.begin_line(ticket.id, uptime())) else return
+  cue = store.change((edit latest) => latest.begin_line(ticket.id, uptime())) else return false
   line = match cue {
     :reminder => wording.reminder(message, ticket.script)
     :sentence(index) => ticket.script[index]
   }
 
   ending = turn.speak(line, () => store.look().must_stop(ticket.id))
-  if ending is :finished and cue is :sentence(_) {
-    store.change((edit latest) => latest.finish_sentence(ticket.id))
-  }
+  (:finished, :sentence(index)) = (ending, cue) else return false
+  store.change((edit latest) => latest.finish_sentence(ticket.id))
+  index + 1 == ticket.script.size
 }

@@ -37,15 +37,25 @@ pub fn Store.speaking_lock(self) -> Path { "{@folder}/speaking.lock" }
 
 fn Store.text_file(self, id: Id) -> Path { "{@folder}/texts/{id}" }
 
-pub fn Store.submit(self, message: Message, take script: List<Text>) -> Ticket {
-  // The text is saved and locked before the board that names it is, so no copy sees it unowned.
-  (id, lock) = @change((edit board) => {
-    id = board.submit(message)
-    io.save(@text_file(id), script.join("\n"))
-    (id, io.lock(@text_file(id)))
-  })
+pub fn Store.submit(self, message: Message, script: [Text]) -> Ticket {
+  @change((edit board) => @issue_ticket(board.submit(message), script))
+}
 
-  Ticket { id, script, lock }
+// Takes over a missed message, or the latest unfinished reading if there's no id.
+pub fn Store.resume(self, wanted: Id?) -> Ticket {
+  @change((edit board) => {
+    id = wanted
+      else board.unfinished_reading()
+      else fail error.other("there's no reading to resume")
+    new_id = board.resume(id) else fail error.other("the missed list has no number {id}")
+    @issue_ticket(new_id, @read_script(id, board.messages[new_id]))
+  })
+}
+
+// The text is saved and locked before the board that names it is, so no copy sees it unowned.
+fn Store.issue_ticket(self, id: Id, script: [Text]) -> Ticket {
+  io.save(@text_file(id), script.join("\n"))
+  Ticket { id, script, lock: io.lock(@text_file(id)) }
 }
 
 // Returns the missed list, newest first.

@@ -29,6 +29,7 @@ pub fn report(entries: [Missed], now: Moment) -> List<Text> {
       if message.title is none { lines.push("It begins: {opening(entry.script)}.") }
       left = message.sentence_count - message.heard
       lines.push("It has {left.with_noun("sentence", "sentences")} left.")
+      lines.push("To hear the rest, resume number {entry.id}.")
     }
   }
 

@@ -38,5 +38,6 @@ test "the report quotes a short message whole, and only names a long one" {
     "A message, from 10 minutes ago, was stopped.",
     "It begins: The tide rose.",
     "It has 60 sentences left.",
+    "To hear the rest, resume number 1.",
   ]
 }
