@@ -253,3 +253,16 @@ pub fn Board.resume(edit self, id: Id) -> Id? {
   @messages.swap_remove(id)
   @submit(again)
 }
+
+// Removes a message from the missed list. Returns false if it isn't there.
+pub fn Board.forget(edit self, id: Id) -> Bool {
+  claim result == ((old @messages).get(id) is some(was) and was.status is :missed(_))
+  claim every other: Id {
+    @messages.get(other) == if result and other == id { none } else { (old @messages).get(other) }
+  }
+
+  message = @messages.get(id) else return false
+  if message.status is not :missed(_) { return false }
+  @messages.swap_remove(id)
+  true
+}

@@ -1,6 +1,7 @@
 // voice say [--urgency LEVEL] [--title TITLE] [--topic TOPIC] [--expires DURATION] [TEXT...]
-// voice missed [--print]
+// voice missed [--print] [--clear]
 // voice resume [NUMBER]
+// voice forget NUMBER
 //
 // Lets several programs share one speech program, a sentence at a time.
 import cli
@@ -17,6 +18,7 @@ type Voice =
   | say(text: List<Text>, Say)  // speak the text, or standard input if there's none
   | missed(Missed)  // speak the missed list, newest first
   | resume(number: Int?)  // go on with a missed message, or else the latest unfinished reading
+  | forget(number: Int)  // remove a message from the missed list
 
 data Say {
   urgency: Urgency = :normal,  // a more urgent message goes first, and an urgent one cuts in
@@ -27,6 +29,7 @@ data Say {
 
 data Missed {
   print: Bool,  // print it instead
+  clear: Bool,  // afterward, remove the messages that were told in full
 }
 
 type Name = Text where not it.is_blank(), "can't be blank"
@@ -69,21 +72,38 @@ fn say(operands: [Text], options: Say) -> u8 {
 
 fn tell_missed(options: Missed) -> u8 {
   store = Store.open()
-  script = wording.report(store.missed(), Clock.now())
+  entries = store.missed()
+  script = wording.report(entries, Clock.now())
   if options.print {
     io.write_stdout("{script.join("\n")}\n")
-    return 0
+  } else {
+    report = Message {
+      title: "what you missed",
+      urgency: :normal,
+      submitted: Clock.now(),
+      is_report: true,
+      sentence_count: script.size,
+    }
+
+    exit_code = deliver(store, store.submit(report, script))
+    if exit_code != 0 { return exit_code }
   }
 
-  report = Message {
-    title: "what you missed",
-    urgency: :normal,
-    submitted: Clock.now(),
-    is_report: true,
-    sentence_count: script.size,
+  // Only what he has just been told in full goes, and not his place in a book.
+  if options.clear {
+    store.change(
+      (edit latest) => for entry in entries {
+        if wording.is_quoted(entry) { _ = latest.forget(entry.id) }
+      }
+    )
   }
 
-  deliver(store, store.submit(report, script))
+  0
+}
+
+fn forget(number: Int) -> u8 {
+  if Store.open().change((edit latest) => latest.forget(number)) { return 0 }
+  io.report(1, "voice: the missed list has no number {number}")
 }
 
 fn resume(number: Int?) -> u8 {
@@ -104,6 +124,7 @@ fn run(command: Voice) -> u8 {
     :say(text, options) => say(text, options)
     :missed(options) => tell_missed(options)
     :resume(number) => resume(number)
+    :forget(number) => forget(number)
   }
 }
 

@@ -2,7 +2,8 @@
 import io
 import tasks
 import server/scenarios {
-  CommandResult, HostProcess, move_clock, power_loss, run_command, start_command, wait, write_file,
+  CommandResult, HostProcess, move_clock, power_loss, read_file, run_command, start_command, wait,
+  write_file,
 }
 
 // One run of the speech program.
@@ -279,5 +280,39 @@ test "of two copies that resume the same reading, one reads it" with scenarios {
     start_and_wait("say -u low -t Kim One.", 300ms).signal(:kill)
     expect exit_codes([start_command("resume"), start_command("resume")]).sorted() == [0, 1]
     expect Ear.transcript() == ["One. (cut)", "Back to Kim.", "One."]
+  })
+}
+
+test "clearing removes only what he has just heard in full" with scenarios {
+  at_home(() => {
+    start_and_wait("say -u low -t Kim {"The tide rose. ".repeat(100)}", 300ms).signal(:int)
+    expect run_command("say -t Timer -e 0s Eggs.").exit_code == 3
+    before = missed_list()
+    start_and_wait("missed --clear", 2500ms).signal(:int)
+    expect missed_list() == before
+
+    asking = start_and_wait("missed --clear", 500ms)
+    expect run_command("say -t Mail -e 0s A letter.").exit_code == 3
+    expect exit_codes([asking]) == [0]
+    expect missed_list() == [
+      "You missed 2 messages.",
+      "Mail, from a moment ago, expired.",
+      "A letter.",
+      "Kim, from a moment ago, was stopped.",
+      "It has 100 sentences left.",
+      "To hear the rest, resume number 1.",
+    ]
+  })
+}
+
+test "a message can be forgotten by its number, once it's missed" with scenarios {
+  at_home(() => {
+    book = start_and_wait("say One. Two.", 300ms)
+    expect run_command("forget 1")
+      == CommandResult { exit_code: 1, stderr: "voice: the missed list has no number 1\n" }
+    book.signal(:int)
+    expect run_command("forget 1") == CommandResult {}
+    expect missed_list() == ["You haven't missed anything."]
+    expect read_file("/home/al/.local/state/voice/texts/1") is none
   })
 }
