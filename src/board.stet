@@ -40,7 +40,14 @@ pub data Message {
   heard: Size = 0,
   status: Status = :waiting,
   has_begun: Bool = false,
+  is_paused: Bool = false,
 } where heard < sentence_count
+
+fn Message.is_in_line(self) -> Bool {
+  claim result == (@status is not :missed(_) and not @is_paused)
+
+  @status is :waiting and not @is_paused
+}
 
 pub fn Message.is_overdue(self, now: Uptime) -> Bool {
   @status is :waiting and @expires_at is some(expiry) and now >= expiry
@@ -97,21 +104,19 @@ pub fn Board.expire(edit self, now: Uptime) {
   }
 }
 
-// Returns the most urgent of the waiting messages, and the earliest if there are several.
+// Returns the most urgent of the messages in line, and the earliest if there are several.
 pub fn Board.next_speaker(self) -> Id? {
-  claim (result is none) == every _, message in @messages { message.status is not :waiting }
+  claim (result is none) == every _, message in @messages { not message.is_in_line() }
   claim if result is some(chosen) {
-    @messages.get(chosen) is some(first)
-      and first.status is :waiting
-      and every id, other in @messages {
-        other.status is not :waiting
-          or other.urgency.rank < first.urgency.rank
-          or (other.urgency == first.urgency and chosen <= id)
-      }
+    @messages.get(chosen) is some(first) and first.is_in_line() and every id, other in @messages {
+      not other.is_in_line()
+        or other.urgency.rank < first.urgency.rank
+        or (other.urgency == first.urgency and chosen <= id)
+    }
   }
 
   @messages.entry_list()
-    .filter(entry => entry.value.status is :waiting)
+    .filter(entry => entry.value.is_in_line())
     .min_by(entry => (-entry.value.urgency.rank, entry.key))?.key
 }
 
@@ -159,15 +164,29 @@ pub fn Board.begin_line(edit self, id: Id, now: Uptime) -> Cue? {
 pub fn Board.must_stop(self, id: Id) -> Bool {
   claim result
     == not (@messages.get(id) is some(own)
-      and own.status is :waiting
-      and (own.urgency is :urgent or every _, other in @messages {
-        other.status is not :waiting or other.urgency is not :urgent
-      }))
+      and own.is_in_line()
+      and (own.urgency is :urgent
+        or every _, other in @messages { not other.is_in_line() or other.urgency is not :urgent }))
 
   message = @messages.get(id) else return true
-  if message.status is not :waiting { return true }
-  first = @next_speaker() else panic("this message is waiting")
+  if not message.is_in_line() { return true }
+  first = @next_speaker() else panic("this message is in line")
   @messages[first].urgency is :urgent and message.urgency is not :urgent
+}
+
+// Takes a message out of line while its copy is suspended, or puts it back. It can still expire or
+// be superseded meanwhile.
+pub fn Board.set_paused(edit self, id: Id, is_paused: Bool) {
+  claim @messages.get(id) == (old @messages).get(id).map(was => Message { ..was, is_paused })
+  claim every other: Id {
+    other == id or @messages.get(other) == (old @messages).get(other)
+  }
+
+  edit message = @messages.get(id) else return
+  message.is_paused = is_paused
+
+  // A pause is an interruption too, so a reminder follows it.
+  if @last_speaker == id { @last_speaker = none }
 }
 
 // Notes that a message's next sentence was spoken to its end. After its last, it leaves the board.
@@ -234,7 +253,7 @@ pub fn Board.resume(edit self, id: Id) -> Id? {
   claim if result is some(new_id) {
     (old @messages).get(id) is some(was)
       and @messages.get(new_id) is some(again)
-      and again.status is :waiting
+      and again.is_in_line()
       and again.has_begun
       and again.heard == was.heard
       and again.sentence_count == was.sentence_count
@@ -249,7 +268,15 @@ pub fn Board.resume(edit self, id: Id) -> Id? {
 
   was = try @messages.get(id)
   if was.status is not :missed(_) { return none }
-  again = Message { ..was, topic: none, expires_at: none, status: :waiting, has_begun: true }
+  again = Message {
+    ..was,
+    topic: none,
+    expires_at: none,
+    status: :waiting,
+    has_begun: true,
+    is_paused: false,
+  }
+
   @messages.swap_remove(id)
   @submit(again)
 }

@@ -8,6 +8,7 @@ import cli
 import io
 import system
 import ./board { Message, Urgency }
+import ./job_control { JobControl }
 import ./reader
 import ./sentences
 import ./store { Store, Ticket, uptime }
@@ -66,12 +67,10 @@ fn say(operands: [Text], options: Say) -> u8 {
     sentence_count: script.size,
   }
 
-  store = Store.open()
-  deliver(store, store.submit(message, script))
+  with_store((store, edit control) => deliver(store, store.submit(message, script), edit control))
 }
 
-fn tell_missed(options: Missed) -> u8 {
-  store = Store.open()
+fn tell_missed(store: Store, options: Missed, edit control: JobControl) -> u8 {
   entries = store.missed()
   script = wording.report(entries, Clock.now())
   if options.print {
@@ -85,7 +84,7 @@ fn tell_missed(options: Missed) -> u8 {
       sentence_count: script.size,
     }
 
-    exit_code = deliver(store, store.submit(report, script))
+    exit_code = deliver(store, store.submit(report, script), edit control)
     if exit_code != 0 { return exit_code }
   }
 
@@ -101,30 +100,32 @@ fn tell_missed(options: Missed) -> u8 {
   0
 }
 
-fn forget(number: Int) -> u8 {
-  if Store.open().change((edit latest) => latest.forget(number)) { return 0 }
+fn forget(store: Store, number: Int) -> u8 {
+  if store.change((edit latest) => latest.forget(number)) { return 0 }
   io.report(1, "voice: the missed list has no number {number}")
 }
 
-fn resume(number: Int?) -> u8 {
-  store = Store.open()
-  deliver(store, store.resume(number))
-}
-
-fn deliver(store: Store, ticket: Ticket) -> u8 {
-  match reader.read_aloud(store, ticket) {
+fn deliver(store: Store, ticket: Ticket, edit control: JobControl) -> u8 {
+  match reader.read_aloud(store, ticket, edit control) {
     :heard => 0
     :missed(reason) => io.report(3, "voice: the message {system.unquoted_line(reason.phrase)}")
     :removed => io.report(3, "voice: the message was missed, and has since left the missed list")
   }
 }
 
+// Ctrl-Z is held back for as long as this copy may have one of the store's locks.
+fn with_store<E>(work: fn(Store, edit JobControl) -> u8 fails E) -> u8 {
+  job_control.with_deferred_suspend((edit control) => work(Store.open(), edit control))
+}
+
 fn run(command: Voice) -> u8 {
   match command {
     :say(text, options) => say(text, options)
-    :missed(options) => tell_missed(options)
-    :resume(number) => resume(number)
-    :forget(number) => forget(number)
+    :missed(options) =>
+      with_store((store, edit control) => tell_missed(store, options, edit control))
+    :resume(number) =>
+      with_store((store, edit control) => deliver(store, store.resume(number), edit control))
+    :forget(number) => with_store((store, edit _control) => forget(store, number))
   }
 }
 

@@ -316,3 +316,29 @@ test "a message can be forgotten by its number, once it's missed" with scenarios
     expect read_file("/home/al/.local/state/voice/texts/1") is none
   })
 }
+
+test "a suspended copy falls silent, lets the others speak, and then goes on" with scenarios {
+  at_home(() => {
+    book = start_and_wait("say -t Kim One. Two.", 1500ms)
+    book.signal(:tstp)
+    expect run_command("say -u low Mail.").exit_code == 0
+    wait(10s)
+    expect Ear.transcript() == ["One.", "Two. (cut)", "Mail."]
+    book.signal(:cont)
+    expect exit_codes([book]) == [0]
+    expect Ear.transcript() == ["One.", "Two. (cut)", "Mail.", "Back to Kim.", "Two."]
+  })
+}
+
+test "a message that expired while its copy was suspended isn't spoken" with scenarios {
+  at_home(() => {
+    bus = start_and_wait("say -e 5s Bus.", 300ms)
+    bus.signal(:tstp)
+    wait(10s)
+    is_forgotten = each(false, true)
+    if is_forgotten { expect run_command("forget 1").exit_code == 0 }
+    bus.signal(:cont)
+    expect exit_codes([bus]) == [3]
+    expect Ear.transcript() == ["Bus. (cut)"]
+  })
+}

@@ -1,6 +1,7 @@
 // Reads this copy's own message aloud, a sentence for each turn that the board gives it.
 import tasks
 import ./board { Message, Reason }
+import ./job_control { JobControl }
 import ./speech { poll_interval }
 import ./store { Store, Ticket, uptime }
 import ./wording
@@ -9,16 +10,20 @@ import ./wording
 pub type Outcome = heard | missed(Reason) | removed
 
 // Returns once the message has been heard to its end, or is in the missed list.
-pub fn read_aloud(store: Store, ticket: Ticket) -> Outcome {
+pub fn read_aloud(store: Store, ticket: Ticket, edit control: JobControl) -> Outcome {
   loop {
     seen = store.look()
     message = seen.messages.get(ticket.id) else return :removed
     if message.status is :missed(reason) { return :missed(reason) }
 
-    if seen.next_speaker() != ticket.id {
+    if control.wants_suspend() {
+      store.change((edit latest) => latest.set_paused(ticket.id, true))
+      control.suspend()
+      store.change((edit latest) => latest.set_paused(ticket.id, false))
+    } else if seen.next_speaker() != ticket.id {
       _ = tasks.sleep(poll_interval)
     } else if speech.take_turn(store.speaking_lock(), poll_interval) is some(turn) {
-      is_done = use_turn(store, ticket, message, turn) catch speech.Failed(failure) {
+      is_done = use_turn(store, ticket, message, turn, edit control) catch speech.Failed(failure) {
         store.change((edit latest) => latest.miss(ticket.id, :speech_failed))
         fail failure
       }
@@ -29,7 +34,13 @@ pub fn read_aloud(store: Store, ticket: Ticket) -> Outcome {
 }
 
 // Speaks one line. Returns true if that completes the message.
-fn use_turn(store: Store, ticket: Ticket, message: Message, turn: speech.Turn) -> Bool {
+fn use_turn(
+  store: Store,
+  ticket: Ticket,
+  message: Message,
+  turn: speech.Turn,
+  edit control: JobControl,
+) -> Bool {
   // The board may have changed while this copy waited for the turn.
   cue = store.change((edit latest) => latest.begin_line(ticket.id, uptime())) else return false
   line = match cue {
@@ -37,7 +48,7 @@ fn use_turn(store: Store, ticket: Ticket, message: Message, turn: speech.Turn) -
     :sentence(index) => ticket.script[index]
   }
 
-  ending = turn.speak(line, () => store.look().must_stop(ticket.id))
+  ending = turn.speak(line, () => control.wants_suspend() or store.look().must_stop(ticket.id))
   (:finished, :sentence(index)) = (ending, cue) else return false
   store.change((edit latest) => latest.finish_sentence(ticket.id))
   index + 1 == ticket.script.size

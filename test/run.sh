@@ -21,3 +21,13 @@ await One.
 "$PROGRAM" say --urgency urgent Eggs.
 wait $!
 expect_heard One. Eggs. 'Back to Kim.' One. Two.
+
+# Ctrl-Z hands the voice to the others, and really suspends the copy.
+PACE=2 "$PROGRAM" say --title Kim One. &
+await One.
+kill -TSTP $!
+"$PROGRAM" say --urgency low Mail.
+grep -q '^State:.*stopped' /proc/$!/status || fail "the copy wasn't suspended"
+kill -CONT $!
+wait $!
+expect_heard One. Mail. 'Back to Kim.' One.
