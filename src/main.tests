@@ -1,5 +1,6 @@
 // These tests run several copies of the real main on a simulated machine.
 import io
+import sim
 import tasks
 import server/scenarios {
   CommandResult, HostProcess, move_clock, power_loss, read_file, run_command, start_command, wait,
@@ -7,15 +8,15 @@ import server/scenarios {
 }
 
 // One run of the speech program.
-data Utterance { line: Text, is_finished: Bool = false }
+data Utterance { line: Text, began: Moment, is_finished: Bool = false }
 
 // The listener. Every test checks that he never hears two voices at once.
-shared port Ear = Listener { begin, hear, finish, transcript }
+shared port Ear = Listener { begin, hear, finish, history, transcript }
 
 type Listener { utterances: List<Utterance> = [] }
 
-fn Listener.begin(edit self, line: Str) -> Int {
-  @utterances.push(Utterance { line })
+fn Listener.begin(edit self, line: Str, began: Moment) -> Int {
+  @utterances.push(Utterance { line, began })
   @utterances.size - 1
 }
 
@@ -23,6 +24,8 @@ fn Listener.begin(edit self, line: Str) -> Int {
 fn Listener.hear(self, utterance: Int) { expect utterance == @utterances.size - 1 }
 
 fn Listener.finish(edit self, utterance: Int) { @utterances[utterance].is_finished = true }
+
+fn Listener.history(self) -> List<Utterance> { @utterances }
 
 fn Listener.transcript(self) -> List<Text> {
   @utterances.map(each => if each.is_finished { each.line } else { "{each.line} (cut)" })
@@ -35,7 +38,7 @@ fn speech_program() -> u8 {
   input = io.read_stdin() catch _ { return 1 }
   line = input.utf8_lossy().trim_suffix("\n")
   if line == "Fail." { return 7 }
-  utterance = Ear.begin(line)
+  utterance = Ear.begin(line, Clock.now())
   if line == "Hang." { _ = tasks.sleep(24h) }
   for _ in 0..10 {
     if tasks.sleep(100ms) is not :woke { return 1 }
@@ -340,5 +343,110 @@ test "a message that expired while its copy was suspended isn't spoken" with sce
     bus.signal(:cont)
     expect exit_codes([bus]) == [3]
     expect Ear.transcript() == ["Bus. (cut)"]
+  })
+}
+
+test "a sentence that ends just as an urgent message comes isn't repeated" with scenarios {
+  sim.set_max_delay(0ms)
+  at_home(() => {
+    book = start_and_wait("say -u low One. Two.", 2s)
+    expect exit_codes([book, start_command("say -u urgent Eggs.")]) == [0, 0]
+    expect Ear.transcript() == ["One.", "Two.", "Eggs."]
+  })
+}
+
+type Tenths = Int where 1 <= it <= 30
+
+// A program submits two sentences. The next does so `gap` later, and this one may be killed then.
+data Submission { urgency: Urgency, is_mail: Bool, lifetime: Tenths?, gap: Tenths, is_killed: Bool }
+
+type Evening = List<Submission> where it.size <= 6
+
+fn Submission.arguments(self, number: Int) -> Text {
+  topic = if @is_mail { "--topic mail" } else { "" }
+  expiry = if @lifetime is some(tenths) { "--expires {tenths * 100}ms" } else { "" }
+  "say -u {@urgency.name} -t M{number} {topic} {expiry} M{number} one. M{number} two."
+}
+
+// This judges only by what the listener hears, and by the missed list.
+test "the rules hold however the programs come and go" (evening: Evening) with scenarios {
+  set_time_limit(120s)
+
+  // A message is then submitted at the moment that its copy starts, so the times below are exact.
+  sim.set_max_delay(0ms)
+  at_home(() => {
+    var copies = List<HostProcess>(), starts = List<Moment>()
+    for number, submission in evening {
+      starts.push(Clock.now())
+      copies.push(start_and_wait(submission.arguments(number), submission.gap * 100ms))
+      if submission.is_killed { copies[number].signal(:kill) }
+    }
+
+    codes = exit_codes(copies)
+    missed = missed_list()
+    history = Ear.history()
+    for number, submission in evening {
+      script: List<Text> = ["M{number} one.", "M{number} two."]
+      reminder = "Back to M{number}."
+      var heard = 0, latest: Int? = none
+      for position, utterance in history {
+        if not utterance.line.contains("M{number}") { continue }
+
+        // Nothing is skipped or said twice, and there's a reminder just when it was interrupted.
+        was_interrupted = latest is some(before) and before != position - 1
+        expect utterance.line == if was_interrupted { reminder } else { script[heard] }
+        if utterance.is_finished and not was_interrupted { heard += 1 }
+        latest = position
+
+        // Nothing outdated is begun.
+        if submission.lifetime is some(tenths) {
+          expect utterance.began <= starts[number] + tenths * 100ms
+        }
+
+        for later in number + 1..evening.size {
+          if submission.is_mail and evening[later].is_mail {
+            expect utterance.began <= starts[later]
+          }
+        }
+      }
+
+      // It was heard or it's in the missed list, and it's only missed for a reason.
+      if heard < 2 { expect missed.has(script[1]) and codes[number] != 0 }
+      if codes[number] == 0 { expect not missed.has(script[1]) }
+      if not submission.is_killed and not submission.is_mail and submission.lifetime is none {
+        expect codes[number] == 0
+      }
+    }
+  })
+}
+
+test "whatever fails, no sentence is skipped and the voice is free afterward" with scenarios {
+  set_time_limit(120s)
+  at_home(() => {
+    expect run_command("say -t Timer -e 0s Eggs.").exit_code == 3
+    result = simulate(() => run_command("say -u low -t Kim One. Two."))
+    expect run_command("say Mail.") == CommandResult {}
+    expect missed_list().has("Eggs.")
+    _ = run_command("resume")
+
+    // A sentence is repeated if the failure came just after its end. If the failure came before the
+    // book was taken in, none of it is heard, and its program is told so.
+    var book = Ear.transcript().filter(line => line == "One." or line == "Two.")
+    book.dedup()
+    expect book == ["One.", "Two."] or (book.is_empty() and result.exit_code != 0)
+  })
+}
+
+test "however three copies are scheduled, each is heard once" with scenarios {
+  set_time_limit(120s)
+  at_home(() => {
+    codes = simulate(only: [], () => tasks.map(Urgency.all, urgency => {
+      run_command("say -u {urgency.name} -t It {urgency.name}").exit_code
+    }))
+
+    expect codes == [0, 0, 0]
+    for urgency in Urgency.all {
+      expect Ear.transcript().count(line => line == urgency.name) == 1
+    }
   })
 }

@@ -58,6 +58,8 @@ fn supervise<E>(child: exec.Child, limit: Duration, must_stop: fn() -> Bool fail
 
     is_stuck = Clock.monotonic() >= deadline
     if is_stuck or must_stop() {
+      if Exec.has_ended(child) { continue }  // It ended by itself meanwhile.
+
       // A program may exit with 0 when it's told to stop, so its exit code means nothing now.
       _ = exec.stop(child, :term, grace)
       if is_stuck { fail Failed { reason: "got stuck" } }
