@@ -14,7 +14,7 @@ const abbreviations: List<Text> = [
 pub fn words(text: Str) -> List<Str> {
   unicode
     .split_where(text, c => c.is_space() or c.is_unsafe_to_print() or c == '\u{feff}')
-    .filter(word => not word.is_empty())
+    .filter(word => not word.is_blank())
 }
 
 // Returns the sentences in order. Each is one line that isn't blank.

@@ -41,3 +41,8 @@ test "nothing but spacing is lost, added or moved" (pieces: List<Piece>) {
 test "each sentence is one line that isn't blank" (text: Text) {
   expect split(text).all(sentence => not sentence.is_blank() and not sentence.has('\n'))
 }
+
+test "zero-width characters don't make a sentence" {
+  expect split("\u{200d}").is_empty()
+  expect split("Hi.\u{200b}\n\n\u{200b}") == ["Hi.\u{200b}"]
+}
