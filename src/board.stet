@@ -56,6 +56,25 @@ pub fn Message.is_overdue(self, now: Uptime) -> Bool {
 pub type Board { pub readonly messages: Map<Id, Message>, next_id: Id, last_speaker: Id? = none }
   claim every id, _ in @messages { id < @next_id }
 
+  // A missed message never comes back by itself.
+  claim every method {
+    every id, was in old @messages {
+      if was.status is :missed(_) and @messages.get(id) is some(now) { now.status == was.status }
+    }
+  }
+
+  // Only finishing a sentence moves a message's place.
+  claim every method except [finish_sentence] {
+    every id, was in old @messages {
+      if @messages.get(id) is some(now) { now.heard == was.heard }
+    }
+  }
+
+  // A message stays on the board until it's heard, or the listener asks to resume or forget it.
+  claim every method except [finish_sentence, resume, forget] {
+    every id, was in old @messages { was.is_report or @messages.has(id) }
+  }
+
 pub Board is Bytes { is_saved = true }
 
 pub fn Board.new() -> Board { Board { messages: Map(), next_id: 1 } }

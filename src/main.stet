@@ -11,8 +11,12 @@ import ./board { Message, Urgency }
 import ./job_control { JobControl }
 import ./reader
 import ./sentences
+import ./speech
 import ./store { Store, Ticket, uptime }
 import ./wording
+
+// Speaking takes a Turn, so no other code can start the speech program without the lock.
+claim never uses programs except [speech.Turn.speak, JobControl.suspend]
 
 // Makes your programs take turns speaking.
 type Voice =

@@ -1,6 +1,6 @@
 // Reads this copy's own message aloud, a sentence for each turn that the board gives it.
 import tasks
-import ./board { Message, Reason }
+import ./board { Board, Cue, Message, Reason }
 import ./job_control { JobControl }
 import ./speech { poll_interval }
 import ./store { Store, Ticket, uptime }
@@ -41,6 +41,18 @@ fn use_turn(
   turn: speech.Turn,
   edit control: JobControl,
 ) -> Bool {
+  // Only the sentence that the board asked for is spoken, and it only counts if it wasn't cut off.
+  claim before speech.Turn.speak(_, spoken, _) {
+    last Store.change<Cue?>(_, _) returned some(given)
+      and (given is :reminder or (given is :sentence(at) and spoken == ticket.script[at]))
+  }
+
+  claim before Board.finish_sentence(_, id) {
+    id == ticket.id and last speech.Turn.speak returned :finished
+  }
+
+  claim Board.finish_sentence.calls.size <= 1
+
   // The board may have changed while this copy waited for the turn.
   cue = store.change((edit latest) => latest.begin_line(ticket.id, uptime())) else return false
   line = match cue {

@@ -25,6 +25,8 @@ pub Failed is Shown {
 
 // Returns none if someone else is speaking for all of `wait`.
 pub fn take_turn(lock_file: Path, wait: Duration) -> Turn? {
+  claim if succeeds and result is not none { io.lock(path: lock_file, shared: false) returned _ }
+
   lock = io.lock(lock_file, wait) catch io.Error { reason: :busy, .. } { return none }
   Turn { lock }
 }
