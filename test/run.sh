@@ -31,3 +31,14 @@ grep -q '^State:.*stopped' /proc/$!/status || fail "the copy wasn't suspended"
 kill -CONT $!
 wait $!
 expect_heard One. Mail. 'Back to Kim.' One.
+
+# Without a script of the user's it runs espeak-ng, and says so if that's missing too.
+mkdir bin
+mv .config/voice/speak speak
+code=0
+PATH="$PWD/bin" "$PROGRAM" say Lost. 2> errors || code=$?
+[ "$code" = 1 ] && grep -q 'install espeak-ng' errors || fail "exit code $code: $(cat errors)"
+"$PROGRAM" missed --print | grep -qx Lost. || fail "the message isn't in the missed list"
+mv speak bin/espeak-ng
+PATH="$PWD/bin:$PATH" "$PROGRAM" say Found.
+expect_heard Found.
