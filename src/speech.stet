@@ -80,7 +80,7 @@ fn command() -> Command {
     return settings.program("HOME/.config/voice/speak") else panic("HOME is set")
   }
 
-  "espeak-ng"
+  "espeak-ng --stdin"
 }
 
 // The child's process tree gets a copy of the lock. So it's held for as long as anything there can
