@@ -15,6 +15,8 @@ pub table Urgency | rank: Int {
   urgent          | 2
 }
 
+claim Urgency.low.rank < Urgency.normal.rank < Urgency.urgent.rank
+
 // Why a message wasn't heard to its end.
 pub table Reason | phrase: Str {
   expired        | "expired"
@@ -68,6 +70,11 @@ pub type Board { pub readonly messages: Map<Id, Message>, next_id: Id, last_spea
     every id, was in old @messages {
       if @messages.get(id) is some(now) { now.heard == was.heard }
     }
+  }
+
+  // Nothing but a message's own turn can cancel the reminder that it's due.
+  claim every method except [begin_line] {
+    @last_speaker == old @last_speaker or @last_speaker is none
   }
 
   // A message stays on the board until it's heard, or the listener asks to resume or forget it.

@@ -7,7 +7,7 @@
 import cli
 import io
 import system
-import ./board { Message, Urgency }
+import ./board { Board, Message, Urgency }
 import ./job_control { JobControl }
 import ./reader
 import ./sentences
@@ -17,6 +17,10 @@ import ./wording
 
 // Speaking takes a Turn, so no other code can start the speech program without the lock.
 claim never uses programs except [speech.Turn.speak, JobControl.suspend]
+
+// The claims on use_turn cover every line that's spoken or counted as heard.
+claim never uses speech.Turn.speak except [reader.use_turn]
+claim never uses Board.finish_sentence except [reader.use_turn]
 
 // Makes your programs take turns speaking.
 type Voice =

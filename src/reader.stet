@@ -41,6 +41,8 @@ fn use_turn(
   turn: speech.Turn,
   edit control: JobControl,
 ) -> Bool {
+  claim before Board.begin_line(_, id, now) { id == ticket.id and last uptime returned now }
+
   // Only the sentence that the board asked for is spoken, and it only counts if it wasn't cut off.
   claim before speech.Turn.speak(_, spoken, _) {
     last Store.change<Cue?>(_, _) returned some(given)
