@@ -3,6 +3,7 @@
 ## Open questions about the spec
 - Should a message that expires or is superseded in the middle of a sentence finish that sentence? It's cut off, since "never spoken" is the safer reading.
 - How long do messages "remain in the missed list"? Until he asks to remove them. Hearing the list doesn't empty it.
+- Should a message be spoken even if it can't be saved, as on a full disk? It isn't, since it could then be lost without a trace. Its copy exits with 1.
 
 ## Rules that must always hold
 1. I never hear two messages at once, even if a program is killed while it's speaking.
@@ -11,4 +12,18 @@
 4. When a reading comes back after another message, I'm told what it is.
 5. I never hear an expired or superseded announcement unless I ask for it.
 6. Whatever I didn't hear to its end is in the missed list, until I remove it.
-7. A program that dies or is suspended doesn't silence the others.
+7. A program that dies, or that I suspend with Ctrl-Z, doesn't silence the others.
+
+## Other rules
+- A cut begins within about 50 ms. A speech program that ignores SIGTERM is killed half a second later.
+- An urgent message never cuts into another urgent one.
+- A reminder also follows a pause or a `resume`. A message with no title goes by its first six words.
+- After a crash, the last sentence may be heard twice.
+- A blank line ends a sentence, and a single line break doesn't. Nor does the full stop of an initial or of a common English title such as "Mr."
+- Control characters count as spaces, and bytes that aren't UTF-8 become U+FFFD.
+- Expiry counts from when the whole text has been read. It includes time that the machine sleeps, and ignores changes to the date. A message that's submitted already expired still supersedes its topic.
+- A speech program that fails sends its message to the missed list, with no retry. So does one that takes over a minute plus a second for each byte of the sentence.
+- The missed list is spoken at normal urgency, and gives each message's age and reason before its text. It quotes a message of up to 600 characters from its start. A longer one is only named, and `--clear` keeps it.
+- `resume` with no number picks the latest low-urgency message that has no expiry, and was stopped or couldn't be spoken.
+- A resumed message keeps its urgency, joins the end of the line under a new number, and has no expiry or topic.
+- SIGSTOP can't be caught, so a copy that it stops may hold up the others until it's continued or killed. Pause with SIGTSTP.
