@@ -19,7 +19,7 @@
 - An urgent message never cuts into another urgent one.
 - A reminder also follows a pause or a `resume`. A message with no title goes by its first six words.
 - After a crash, the last sentence may be heard twice.
-- A blank line ends a sentence, and a single line break doesn't. Nor does the full stop of an initial or of a common English title such as "Mr."
+- A blank line ends a sentence, and a single line break doesn't. Nor does the full stop of an initial or of a common English title such as "Mr.", or any stop that a lowercase letter follows.
 - Control characters count as spaces, and bytes that aren't UTF-8 become U+FFFD.
 - Expiry counts from when the whole text has been read. It includes time that the machine sleeps, and ignores changes to the date. A message that's submitted already expired still supersedes its topic.
 - A speech program that fails sends its message to the missed list, with no retry. So does one that takes over a minute plus a second for each byte of the sentence.

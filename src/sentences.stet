@@ -1,8 +1,7 @@
 // Splits a text into the sentences that are spoken one at a time.
 import unicode
-import extra/ucd/breaks
 
-// Unicode's rules end a sentence after each of these. Missing a real end only makes one sentence
+// A full stop after one of these doesn't end a sentence. Missing a real end only makes one sentence
 // longer, while a false end lets another message in between "Mr." and his name.
 const abbreviations: List<Text> = [
   "Capt.", "Col.", "Dr.", "Gen.", "Lt.", "Messrs.", "Mr.", "Mrs.", "Ms.", "Mt.", "Prof.", "Rev.",
@@ -22,7 +21,7 @@ pub fn split(text: Str) -> List<Text> {
   var sentences = List<Text>()
   for paragraph in paragraphs(text) {
     var sentence = "", previous = ""
-    for piece in breaks.sentences(paragraph) {
+    for piece in split_at_stops(paragraph) {
       if not sentence.is_empty() and is_boundary(previous, piece) {
         sentences.push(sentence.trim_end())
         sentence.clear()
@@ -47,7 +46,38 @@ fn paragraphs(text: Str) -> List<Text> {
     .map(lines => lines.join(" "))
 }
 
-// Decides whether a break that Unicode's rules propose really ends a sentence.
+// Splits a paragraph wherever a sentence may end, which is after a stop and any closing quotes or
+// brackets. A narrow stop has to be followed by a space, unlike the one in "3.50".
+fn split_at_stops(paragraph: Str) -> List<Str> {
+  var pieces = List<Str>(), start = 0, is_after_stop = false, may_split = false
+  for (offset, c) in unicode.char_indices(paragraph) {
+    if unicode.is_default_ignorable(c) { continue }
+    if c is '.' | '!' | '?' | '…' | '؟' | '।' {
+      (is_after_stop, may_split) = (true, false)
+    } else if c is '。' | '！' | '？' {
+      (is_after_stop, may_split) = (true, true)
+    } else if c == ' ' {
+      (is_after_stop, may_split) = (false, may_split or is_after_stop)
+    } else if not (is_after_stop and is_closing(c)) {
+      if may_split {
+        pieces.push(paragraph[start..offset])
+        start = offset
+      }
+
+      (is_after_stop, may_split) = (false, false)
+    }
+  }
+
+  pieces.push(paragraph[start..])
+  pieces
+}
+
+// Plain-text books mark italics with underscores.
+fn is_closing(c: Char) -> Bool {
+  c is '"' | '\'' | '”' | '’' | '»' | ')' | ']' | '_' | '」' | '』' | '）'
+}
+
+// Decides whether a stop really ends a sentence.
 fn is_boundary(before: Str, after: Str) -> Bool {
   last_word = words(before).last() else return false
   first_char = after.chars.first() else return false

@@ -1,5 +1,9 @@
 expect split("The tide rose. Did it? It did!") == ["The tide rose.", "Did it?", "It did!"]
 expect split("潮が満ちた。船が出た。") == ["潮が満ちた。", "船が出た。"]
+
+expect split("He left… “Why?” (Nobody knew.) _Odd._ Yes.")
+  == ["He left…", "“Why?”", "(Nobody knew.)", "_Odd._", "Yes."]
+
 expect split(" \n\t\n").is_empty()
 
 test "a wrapped line doesn't end a sentence, and a blank one does" {
@@ -44,5 +48,6 @@ test "each sentence is one line that isn't blank" (text: Text) {
 
 test "zero-width characters don't make a sentence" {
   expect split("\u{200d}").is_empty()
+  expect split("。\u{200d}") == ["。\u{200d}"]
   expect split("Hi.\u{200b}\n\n\u{200b}") == ["Hi.\u{200b}"]
 }
