@@ -3,8 +3,8 @@ import io
 import sim
 import tasks
 import server/scenarios {
-  CommandResult, HostProcess, move_clock, power_loss, read_file, run_command, start_command, wait,
-  write_file,
+  CommandResult, HostProcess, main_host, move_clock, power_loss, read_file, remove_file,
+  run_command, start_command, wait, write_file,
 }
 
 // One run of the speech program.
@@ -231,6 +231,57 @@ test "whatever wasn't heard is in the missed list, with the reason" with scenari
       "Timer, from 5 minutes ago, expired.",
       "Eggs.",
     ]
+  })
+}
+
+type Damage = removed | emptied | lengthened | not_utf8 | denied
+
+fn damage_text(number: Int, damage: Damage) {
+  file = "/home/al/.local/state/voice/texts/{number}"
+  match damage {
+    :removed => remove_file(file)
+    :emptied => write_file(file, "")
+    :lengthened => write_file(file, "One.\nTwo.\nThree.")
+    :not_utf8 => write_file(file, [0xff])
+    :denied => main_host().edit_disk(disk => disk.denied.push(file))
+  }
+}
+
+test "a text that can't be read hides no other, and is listed until it's forgotten" with scenarios {
+  at_home(() => {
+    expect run_command("say -t Timer -e 0s Eggs.").exit_code == 3
+    expect run_command("say -t Mail -e 0s A letter.").exit_code == 3
+    expect run_command("say -t Weather -e 0s Rain.").exit_code == 3
+    damage_text(2, each(Damage.all))
+    mail: List<Text> = [
+      "Mail, from a moment ago, expired.",
+      "Its text can't be read.",
+      "To remove it, forget number 2.",
+    ]
+
+    list = ["You missed 3 messages.", "Weather, from a moment ago, expired.", "Rain."]
+      + mail
+      + ["Timer, from a moment ago, expired.", "Eggs."]
+    expect missed_list() == list
+
+    // The text may be readable again later, so neither of these takes it off the list.
+    expect run_command("resume 2").exit_code == 1
+    expect run_command("missed --clear") == CommandResult {}
+    expect Ear.transcript() == list
+    expect missed_list() == ["You missed 1 message."] + mail
+
+    expect run_command("forget 2") == CommandResult {}
+    expect missed_list() == ["You haven't missed anything."]
+  })
+}
+
+test "a dead copy whose text can't be read doesn't silence the others" with scenarios {
+  at_home(() => {
+    start_and_wait("say -t Kim One.", 300ms).signal(:kill)
+    damage_text(1, each(Damage.all))
+    expect run_command("say Mail.") == CommandResult {}
+    expect Ear.transcript() == ["One. (cut)", "Mail."]
+    expect missed_list().has("Kim, from a moment ago, was stopped.")
   })
 }
 

@@ -18,8 +18,8 @@ pub type Store { folder: Path }
 // A message that this copy submitted. Once this is dropped, the message counts as stopped.
 pub type Ticket { pub readonly id: Id, pub readonly script: List<Text>, lock: io.Lock }
 
-// An entry of the missed list.
-pub data Missed { id: Id, message: Message, reason: Reason, script: List<Text> }
+// An entry of the missed list. It has no script if its saved text can't be read.
+pub data Missed { id: Id, message: Message, reason: Reason, script: List<Text>? }
 
 pub fn uptime() -> Uptime { Process.read_clock(:since_boot) / 1000 * 1us }
 
@@ -64,7 +64,9 @@ pub fn Store.missed(self) -> List<Missed> {
     var entries = List<Missed>()
     for id, message in board.messages {
       if message.status is :missed(reason) {
-        entries.push(Missed { id, message, reason, script: @read_script(id, message) })
+        // Whatever is wrong with one text, he still has to be told about it and all the others.
+        script: List<Text>? = @read_script(id, message) catch _ { none }
+        entries.push(Missed { id, message, reason, script })
       }
     }
 
@@ -112,17 +114,19 @@ fn Store.load(self) -> Board {
     else fail error.other("{file.display()} is damaged: remove it to start with no messages")
 }
 
-// The lock is shared, so that two copies that ask at once don't take each other for the owner.
+// The lock is shared, so that two copies that ask at once don't take each other for the owner. A
+// text that's lost or unreadable has none, since failing here would silence every other message.
 fn Store.has_owner(self, id: Id) -> Bool {
-  file = io.open(@text_file(id)) catch io.Error { reason: :missing, .. } { return false }
+  file = io.open(@text_file(id)) catch io.Error { reason: :missing | :denied, .. } { return false }
   file.lock(0s, shared: true) catch io.Error { reason: :busy, .. } { return true }
   false
 }
 
-// This also removes whatever a crash has left behind.
+// This also removes whatever a crash has left behind. A file that can't be removed is left for the
+// next time, since the change has been saved and mustn't be reported as failed.
 fn Store.remove_unused_texts(self, board: Board) {
   for name in io.list_names("{@folder}/texts") {
     if name.to_int() is some(id) and board.messages.has(id) { continue }
-    io.remove("{@folder}/texts/{name}", durable: false)
+    io.remove("{@folder}/texts/{name}", durable: false) catch _ {}
   }
 }

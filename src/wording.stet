@@ -23,22 +23,29 @@ pub fn report(entries: [Missed], now: Moment) -> List<Text> {
     // This comes first, so that old news isn't taken for new.
     name = message.title else "A message"
     lines.push("{name}, from {age(now - message.submitted)}, {entry.reason.phrase}.")
-    if is_quoted(entry) {
-      lines.extend(entry.script)
-    } else {
-      if message.title is none { lines.push("It begins: {opening(entry.script)}.") }
-      left = message.sentence_count - message.heard
-      lines.push("It has {left.with_noun("sentence", "sentences")} left.")
-      lines.push("To hear the rest, resume number {entry.id}.")
-    }
+    lines.append(contents(entry))
   }
 
   lines
 }
 
+// Returns an entry's text, or else what he can do about it.
+fn contents(entry: Missed) -> List<Text> {
+  script =
+    entry.script else return ["Its text can't be read.", "To remove it, forget number {entry.id}."]
+  if is_quoted(entry) { return script }
+
+  var lines = List<Text>()
+  if entry.message.title is none { lines.push("It begins: {opening(script)}.") }
+  left = entry.message.sentence_count - entry.message.heard
+  lines.push("It has {left.with_noun("sentence", "sentences")} left.")
+  lines.push("To hear the rest, resume number {entry.id}.")
+  lines
+}
+
 // Says whether the report has all of an entry's text.
 pub fn is_quoted(entry: Missed) -> Bool {
-  entry.script.sum(sentence => sentence.char_count()) <= max_quoted_chars
+  entry.script is some(script) and script.sum(sentence => sentence.char_count()) <= max_quoted_chars
 }
 
 fn opening(script: [Text]) -> Text {
