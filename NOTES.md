@@ -17,7 +17,7 @@
 ## Other rules
 - A cut begins within about 50 ms. A speech program that ignores SIGTERM is killed half a second later.
 - An urgent message never cuts into another urgent one.
-- A reminder also follows a pause or a `resume`. A message with no title goes by its first six words.
+- A reminder also follows a pause or a `resume`, and one that's cut off is given again. A message with no title goes by its first six words.
 - After a crash, the last sentence may be heard twice.
 - A blank line ends a sentence, and a single line break doesn't. Nor does the full stop of an initial or of a common English title such as "Mr.", or any stop that a lowercase letter follows.
 - Control characters count as spaces, and bytes that aren't UTF-8 become U+FFFD.

@@ -211,7 +211,15 @@ pub fn Board.set_paused(edit self, id: Id, is_paused: Bool) {
   edit message = @messages.get(id) else return
   message.is_paused = is_paused
 
-  // A pause is an interruption too, so a reminder follows it.
+  // A pause is an interruption too.
+  @owe_reminder(id)
+}
+
+// Has a message that has begun start its next turn with a reminder.
+pub fn Board.owe_reminder(edit self, id: Id) {
+  claim @last_speaker == if old @last_speaker == id { none } else { old @last_speaker }
+  claim identical(@messages, old @messages)
+
   if @last_speaker == id { @last_speaker = none }
 }
 

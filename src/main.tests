@@ -1,6 +1,7 @@
 // These tests run several copies of the real main on a simulated machine.
 import io
 import sim
+import sockets
 import tasks
 import server/scenarios {
   CommandResult, HostProcess, main_host, move_clock, power_loss, read_file, remove_file,
@@ -33,11 +34,17 @@ fn Listener.transcript(self) -> List<Text> {
 
 with Ear = Listener {}
 
-// Takes a second over any line, apart from the two that make it fail and hang.
+// Takes a second over any line, apart from the two that make it fail and hang. It ignores SIGTERM
+// if the line has "Stubborn" in it.
 fn speech_program() -> u8 {
   input = io.read_stdin() catch _ { return 1 }
   line = input.utf8_lossy().trim_suffix("\n")
   if line == "Fail." { return 7 }
+  if not line.contains("Stubborn") { return utter(line) }
+  sockets.receive_signals([:term], _ => utter(line))
+}
+
+fn utter(line: Str) -> u8 {
   utterance = Ear.begin(line, Clock.now())
   if line == "Hang." { _ = tasks.sleep(24h) }
   for _ in 0..10 {
@@ -168,6 +175,19 @@ test "a reminder that's cut off or followed by another message is given again" w
       "One. (cut)", "Eggs.", "Back to Kim. (cut)", "Door.", "Back to Kim.", "Mail.", "Back to Kim.",
       "One.",
     ]
+  })
+}
+
+test "a reminder that's cut off is given again, even if nothing else is heard" with scenarios {
+  at_home(() => {
+    book = start_and_wait("say -u low -t Stubborn One.", 500ms)
+    expect run_command("say -u urgent Eggs.").exit_code == 0
+    wait(200ms)
+
+    // This cuts in, but expires before the speech program has fallen silent.
+    expect exit_codes([book, start_command("say -u urgent -e 300ms Door.")]) == [0, 3]
+    expect Ear.transcript()
+      == ["One. (cut)", "Eggs.", "Back to Stubborn. (cut)", "Back to Stubborn.", "One."]
   })
 }
 

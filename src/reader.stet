@@ -63,6 +63,12 @@ fn use_turn(
   }
 
   ending = turn.speak(line, () => control.wants_suspend() or store.look().must_stop(ticket.id))
+
+  // Whatever cut in may never get its turn, and then nothing else would bring the reminder back.
+  if (ending, cue) is (:cut_off, :reminder) {
+    store.change((edit latest) => latest.owe_reminder(ticket.id))
+  }
+
   (:finished, :sentence(index)) = (ending, cue) else return false
   store.change((edit latest) => latest.finish_sentence(ticket.id))
   index + 1 == ticket.script.size
