@@ -4,6 +4,7 @@
 - Should a message that expires or is superseded in the middle of a sentence finish that sentence? It's cut off, since "never spoken" is the safer reading.
 - How long do messages "remain in the missed list"? Until he asks to remove them. Hearing the list doesn't empty it.
 - Should a message be spoken even if it can't be saved, as on a full disk? It isn't, since it could then be lost without a trace. Its copy exits with 1.
+- Does newer news supersede a message that was already stopped, or couldn't be spoken? It does, or `resume` with no number could read out old news. So if books share a topic, starting one means that an earlier one can only be resumed by its number.
 
 ## Rules that must always hold
 1. I never hear two messages at once, even if a program is killed while it's speaking.

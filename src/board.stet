@@ -58,8 +58,16 @@ pub fn Message.is_overdue(self, now: Uptime) -> Bool {
 pub type Board { pub readonly messages: Map<Id, Message>, next_id: Id, last_speaker: Id? = none }
   claim every id, _ in @messages { id < @next_id }
 
-  // A missed message never comes back by itself.
+  // A missed message never comes back by itself, and only newer news can change its reason.
   claim every method {
+    every id, was in old @messages {
+      if was.status is :missed(_) and @messages.get(id) is some(now) {
+        now.status == was.status or now.status is :missed(:superseded)
+      }
+    }
+  }
+
+  claim every method except [submit] {
     every id, was in old @messages {
       if was.status is :missed(_) and @messages.get(id) is some(now) { now.status == was.status }
     }
@@ -86,14 +94,17 @@ pub Board is Bytes { is_saved = true }
 
 pub fn Board.new() -> Board { Board { messages: Map(), next_id: 1 } }
 
-// Adds a message, which supersedes any that's waiting with the same topic.
+// Adds a message, which supersedes any with the same topic that hasn't expired. That includes one
+// that was stopped, or `unfinished_reading` could offer it as if it were still news.
 pub fn Board.submit(edit self, take message: Message) -> Id {
   claim every id, _ in old @messages { id < result }
   claim @messages.get(result) == old message
   claim every id: Id {
     id == result
       or @messages.get(id) == (old @messages).get(id).map(was => {
-        if was.status is :waiting and was.topic is not none and was.topic == (old message).topic {
+        if was.status is not :missed(:expired)
+            and was.topic is not none
+            and was.topic == (old message).topic {
           Message { ..was, status: :missed(:superseded) }
         } else {
           was
@@ -102,7 +113,8 @@ pub fn Board.submit(edit self, take message: Message) -> Id {
   }
 
   for _, edit earlier in @messages {
-    if earlier.status is :waiting and earlier.topic is some(topic) and message.topic == topic {
+    if earlier.status is :missed(:expired) { continue }
+    if earlier.topic is some(topic) and message.topic == topic {
       earlier.status = :missed(:superseded)
     }
   }

@@ -349,6 +349,24 @@ test "old news is only resumed by its number, and doesn't supersede what's newer
   })
 }
 
+test "news that was stopped is superseded too, and isn't taken for his reading" with scenarios {
+  at_home(() => {
+    start_and_wait("say -u low -t Kim --topic book One.", 300ms).signal(:kill)
+    start_and_wait("say -u low -t Weather --topic weather Rain.", 300ms).signal(:kill)
+    expect run_command("say -u low -t Weather --topic weather Fail.").exit_code == 1
+    expect run_command("say -u low --topic weather Sun.") == CommandResult {}
+    expect run_command("resume") == CommandResult {}
+    expect Ear.transcript() == ["One. (cut)", "Rain. (cut)", "Sun.", "Back to Kim.", "One."]
+    expect missed_list() == [
+      "You missed 2 messages.",
+      "Weather, from a moment ago, was replaced by newer news.",
+      "Fail.",
+      "Weather, from a moment ago, was replaced by newer news.",
+      "Rain.",
+    ]
+  })
+}
+
 test "of two copies that resume the same reading, one reads it" with scenarios {
   at_home(() => {
     start_and_wait("say -u low -t Kim One.", 300ms).signal(:kill)
