@@ -52,11 +52,14 @@ fn Message.is_in_line(self) -> Bool {
 }
 
 pub fn Message.is_overdue(self, now: Uptime) -> Bool {
+  claim result == (@status is not :missed(_) and @expires_at is some(expiry) and expiry <= now)
+
   @status is :waiting and @expires_at is some(expiry) and now >= expiry
 }
 
 pub type Board { pub readonly messages: Map<Id, Message>, next_id: Id, last_speaker: Id? = none }
   claim every id, _ in @messages { id < @next_id }
+  claim if @last_speaker is some(id) { id < @next_id }
 
   // A missed message never comes back by itself, and only newer news can change its reason.
   claim every method {
@@ -110,6 +113,11 @@ pub fn Board.submit(edit self, take message: Message) -> Id {
           was
         }
       })
+  }
+
+  // Old news isn't left where `resume` with no number would find it.
+  claim if @unfinished_reading() is some(offered) and offered != result {
+    @messages[offered].topic is none or @messages[offered].topic != (old message).topic
   }
 
   for _, edit earlier in @messages {
@@ -216,6 +224,7 @@ pub fn Board.must_stop(self, id: Id) -> Bool {
 // be superseded meanwhile.
 pub fn Board.set_paused(edit self, id: Id, is_paused: Bool) {
   claim @messages.get(id) == (old @messages).get(id).map(was => Message { ..was, is_paused })
+  claim if @messages.has(id) { @last_speaker != id }
   claim every other: Id {
     other == id or @messages.get(other) == (old @messages).get(other)
   }
@@ -275,12 +284,19 @@ pub fn Board.miss(edit self, id: Id, reason: Reason) {
   }
 }
 
+spec fn is_unfinished_reading(message: Message) -> Bool {
+  message.urgency is :low
+    and message.expires_at is none
+    and message.status is :missed(:stopped) | :missed(:speech_failed)
+}
+
 // Returns the latest low-urgency message that was left unfinished and can't be out of date.
 pub fn Board.unfinished_reading(self) -> Id? {
-  claim if result is some(id) {
-    @messages.get(id) is some(reading)
-      and reading.expires_at is none
-      and reading.status is :missed(:stopped) | :missed(:speech_failed)
+  claim (result is none) == every _, message in @messages { not is_unfinished_reading(message) }
+  claim if result is some(chosen) {
+    @messages.get(chosen) is some(reading)
+      and is_unfinished_reading(reading)
+      and every id, other in @messages { id <= chosen or not is_unfinished_reading(other) }
   }
 
   @messages.entry_list()
@@ -306,6 +322,22 @@ pub fn Board.resume(edit self, id: Id) -> Id? {
       and not (old @messages).has(new_id)
       and not @messages.has(id)
   }
+
+  // It's the same message at the end of the line, less its expiry and topic.
+  claim if result is some(new_id) {
+    (old @messages).get(id) is some(was)
+      and @messages.get(new_id) is some(again)
+      and again.urgency == was.urgency
+      and again.title == was.title
+      and again.submitted == was.submitted
+      and again.is_report == was.is_report
+      and again.expires_at is none
+      and again.topic is none
+      and every earlier, _ in old @messages { earlier < new_id }
+  }
+
+  // It isn't the last speaker, so it starts with a reminder.
+  claim if result is some(new_id) { @last_speaker != new_id }
 
   claim every other: Id {
     (result is some(new_id) and (other == id or other == new_id))
