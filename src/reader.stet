@@ -11,6 +11,13 @@ pub type Outcome = heard | missed(Reason) | removed
 
 // Returns once the message has been heard to its end, or is in the missed list.
 pub fn read_aloud(store: Store, ticket: Ticket, edit control: JobControl) -> Outcome {
+  claim if succeeds { (result is :heard) == (last use_turn returned true) }
+  claim before use_turn(ticket: spoken, message: about) {
+    spoken.id == ticket.id
+      and last Store.look returned seen
+      and seen.messages.get(ticket.id) == about
+  }
+
   loop {
     seen = store.look()
     message = seen.messages.get(ticket.id) else return :removed
@@ -33,6 +40,12 @@ pub fn read_aloud(store: Store, ticket: Ticket, edit control: JobControl) -> Out
   }
 }
 
+spec fn was_reminder() -> Bool { last Board.begin_line returned some(:reminder) }
+
+spec fn was_spoken_as(ending: speech.Ending) -> Bool {
+  last speech.Turn.speak returned ended and ended == ending
+}
+
 // Speaks one line. Returns true if that completes the message.
 fn use_turn(
   store: Store,
@@ -42,18 +55,46 @@ fn use_turn(
   edit control: JobControl,
 ) -> Bool {
   claim before Board.begin_line(_, id, now) { id == ticket.id and last uptime returned now }
+  claim Board.begin_line.calls.size <= 1 and speech.Turn.speak.calls.size <= 1
 
-  // Only the sentence that the board asked for is spoken, and it only counts if it wasn't cut off.
+  // What's spoken is what the board asked for, and it isn't left out.
   claim before speech.Turn.speak(_, spoken, _) {
-    last Store.change<Cue?>(_, _) returned some(given)
-      and (given is :reminder or (given is :sentence(at) and spoken == ticket.script[at]))
+    last Board.begin_line returned some(given) and match given {
+      :reminder => spoken == wording.reminder(message, ticket.script)
+      :sentence(at) => spoken == ticket.script[at]
+    }
   }
 
+  claim if succeeds {
+    after Board.begin_line returned some(_) { speech.Turn.speak called }
+  }
+
+  // A sentence is counted exactly when it was spoken to its end, and a reminder never is.
   claim before Board.finish_sentence(_, id) {
-    id == ticket.id and last speech.Turn.speak returned :finished
+    id == ticket.id
+      and last Board.begin_line returned some(:sentence(_))
+      and last speech.Turn.speak returned :finished
+  }
+
+  claim if succeeds {
+    Board.finish_sentence.calls.size
+      == if was_spoken_as(:finished) and not was_reminder() { 1 } else { 0 }
   }
 
   claim Board.finish_sentence.calls.size <= 1
+
+  // A reminder that was cut off is owed again.
+  claim if succeeds {
+    not (was_reminder() and was_spoken_as(:cut_off)) or Board.owe_reminder(id: ticket.id) called
+  }
+
+  // The message is complete exactly when its last sentence has been spoken to its end.
+  claim if succeeds {
+    result
+      == (was_spoken_as(:finished)
+        and last Board.begin_line returned some(:sentence(at))
+        and at == ticket.script.size - 1)
+  }
 
   // The board may have changed while this copy waited for the turn.
   cue = store.change((edit latest) => latest.begin_line(ticket.id, uptime())) else return false
@@ -62,7 +103,20 @@ fn use_turn(
     :sentence(index) => ticket.script[index]
   }
 
-  ending = turn.speak(line, () => control.wants_suspend() or store.look().must_stop(ticket.id))
+  ending = turn.speak(line, () => {
+    // The line is cut off at Ctrl-Z, or else exactly when a fresh board says that it has to be.
+    claim before Board.must_stop(asked, id) {
+      id == ticket.id and last Store.look returned seen and identical(asked, seen)
+    }
+
+    claim if succeeds {
+      result == (JobControl.wants_suspend returned true or Board.must_stop returned true)
+    }
+
+    claim if succeeds and not result { JobControl.wants_suspend called and Board.must_stop called }
+
+    control.wants_suspend() or store.look().must_stop(ticket.id)
+  })
 
   // Whatever cut in may never get its turn, and then nothing else would bring the reminder back.
   if (ending, cue) is (:cut_off, :reminder) {

@@ -34,6 +34,11 @@ pub fn take_turn(lock_file: Path, wait: Duration) -> Turn? {
 // Speaks one line, and keeps asking whether to cut it off. Returns once the speech program and all
 // that it started have ended.
 pub fn Turn.speak<E>(self, line: Str, must_stop: fn() -> Bool fails E) -> Ending {
+  claim if succeeds { (result is :finished) == (last supervise returned :finished) } except [
+    must_stop,
+  ]
+  claim before feed(_, fed) { fed == line } except [must_stop]
+
   if must_stop() { return :cut_off }
   child = @start_program()
   input = Exec.stream(child, :input) else panic("the input is a pipe")
@@ -48,6 +53,14 @@ fn feed(input: net.ConnId, line: Str) {
 }
 
 fn supervise<E>(child: exec.Child, limit: Duration, must_stop: fn() -> Bool fails E) -> Ending {
+  // A line is finished if its program exited with 0 by itself, and cut off if it had to be stopped.
+  claim if succeeds {
+    match result {
+      :finished => exec.stop never called and last exec.wait_for_end returned :exited(0)
+      :cut_off => exec.stop called
+    }
+  } except [must_stop]
+
   deadline = Clock.monotonic() + limit
   loop {
     match tasks.limit_waits(poll_interval, () => exec.wait_for_end(child)) {
