@@ -18,6 +18,10 @@ import ./wording
 // Speaking takes a Turn, so no other code can start the speech program without the lock.
 claim never uses programs except [speech.Turn.speak, JobControl.suspend]
 
+claim before speech.Turn.speak(used, _, _) {
+  any speech.take_turn returned some(taken) { identical(used, taken) }
+}
+
 // The claims on use_turn cover every line that's spoken or counted as heard.
 claim never uses speech.Turn.speak except [reader.use_turn]
 claim never uses Board.finish_sentence except [reader.use_turn]

@@ -29,7 +29,7 @@ pub fn read_aloud(store: Store, ticket: Ticket, edit control: JobControl) -> Out
       store.change((edit latest) => latest.set_paused(ticket.id, false))
     } else if seen.next_speaker() != ticket.id {
       _ = tasks.sleep(poll_interval)
-    } else if speech.take_turn(store.speaking_lock(), poll_interval) is some(turn) {
+    } else if speech.take_turn(store, poll_interval) is some(turn) {
       is_done = use_turn(store, ticket, message, turn, edit control) catch speech.Failed(failure) {
         store.change((edit latest) => latest.miss(ticket.id, :speech_failed))
         fail failure

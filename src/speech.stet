@@ -3,8 +3,8 @@ import exec
 import io
 import net
 import settings
-import system
 import tasks
+import ./store { Store }
 
 // How long a speech program has to fall silent, between SIGTERM and SIGKILL.
 const grace = 500ms
@@ -24,10 +24,17 @@ pub Failed is Shown {
 }
 
 // Returns none if someone else is speaking for all of `wait`.
-pub fn take_turn(lock_file: Path, wait: Duration) -> Turn? {
-  claim if succeeds and result is not none { io.lock(path: lock_file, shared: false) returned _ }
+pub fn take_turn(store: Store, wait: Duration) -> Turn? {
+  // A turn holds the store's speaking lock, for this copy alone.
+  claim before io.lock(file, _, shared) { file.bytes == store.speaking_lock().bytes and not shared }
+  claim if succeeds {
+    match result {
+      some(turn) => any io.lock returned held { identical(turn.lock, held) }
+      none => io.lock failed io.Error { reason: :busy, .. }
+    }
+  }
 
-  lock = io.lock(lock_file, wait) catch io.Error { reason: :busy, .. } { return none }
+  lock = io.lock(store.speaking_lock(), wait) catch io.Error { reason: :busy, .. } { return none }
   Turn { lock }
 }
 
@@ -99,6 +106,12 @@ fn command() -> Command {
 // The child's process tree gets a copy of the lock. So it's held for as long as anything there can
 // make a sound, even if this program is killed.
 fn Turn.start_program(self) -> exec.Child {
+  claim before exec.start(_, options) {
+    any Exec.from_file(file, _) returned :ok(copied) {
+      identical(file, @lock.file) and options.extra_fds.has(copied.id())
+    }
+  }
+
   lock = match Exec.from_file(@lock.file, 0) {
     :ok(shared_lock) => shared_lock
     :failed(e) => fail Failed { reason: "can't be given the lock: {e}" }

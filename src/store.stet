@@ -26,6 +26,11 @@ pub fn uptime() -> Uptime { Process.read_clock(:since_boot) / 1000 * 1us }
 // This ignores XDG_STATE_HOME, which a desktop may set and cron doesn't. Copies that chose
 // different folders would talk over each other.
 pub fn Store.open() -> Store {
+  claim if succeeds {
+    last settings.path("HOME/.local/state/voice") returned some(home)
+      and result.folder.bytes == home.bytes
+  }
+
   folder =
     settings.path("HOME/.local/state/voice") else fail settings.invalid("HOME", "it isn't set")
   io.make_private_folders(folder)

@@ -1,5 +1,6 @@
 # Sets up a home in the current folder, with a speech program that writes to the file `heard`.
-# That program takes $PACE seconds over a line, and notes in `overlaps` if another is running.
+# That program takes $PACE seconds over a line, and notes in `overlaps` if another is running, or
+# if the speaking lock isn't held.
 export HOME="$PWD" PACE=0
 mkdir -p .config/voice
 cat > .config/voice/speak <<'END'
@@ -7,6 +8,7 @@ cat > .config/voice/speak <<'END'
 cd "$HOME"
 exec 9> sound
 flock -n 9 || echo overlap >> overlaps
+if flock -n -s .local/state/voice/speaking.lock true; then echo unlocked >> overlaps; fi
 read -r line
 echo "$line" >> heard
 sleep "$PACE"
@@ -21,7 +23,7 @@ fail() {
 
 # Checks the lines that were begun since the last check, and that none overlapped.
 expect_heard() {
-  [ ! -e overlaps ] || fail "two voices spoke at once"
+  [ ! -e overlaps ] || fail "two voices could be heard at once: $(cat overlaps)"
   printf '%s\n' "$@" | diff - heard || fail "the wrong lines were heard"
   : > heard
 }
