@@ -26,6 +26,22 @@ claim before speech.Turn.speak(used, _, _) {
 claim never uses speech.Turn.speak except [reader.use_turn]
 claim never uses Board.finish_sentence except [reader.use_turn]
 
+// A missed message only comes back if `voice resume` gave its number, or asked for the reading.
+claim before Board.resume(_, id) {
+  any cli.read<Voice> returned :resume(number) {
+    number == id or (number is none and last Board.unfinished_reading returned some(id))
+  }
+}
+
+// One is only removed if `voice forget` gave its number, or by `voice missed --clear`.
+claim never uses Board.forget except [forget, tell_missed]
+
+claim before Board.forget(_, id) {
+  any cli.read<Voice> returned command {
+    command == :forget(id) or (command is :missed(options) and options.clear)
+  }
+}
+
 // Makes your programs take turns speaking.
 type Voice =
   | say(text: List<Text>, Say)  // speak the text, or standard input if there's none
@@ -83,6 +99,22 @@ fn say(operands: [Text], options: Say) -> u8 {
 }
 
 fn tell_missed(store: Store, options: Missed, edit control: JobControl) -> u8 {
+  // A message is only cleared if the report quoted it, and he was then given all of that report.
+  claim before Board.forget(_, id) {
+    last wording.report(told, _) returned lines
+      and told.any(entry => entry.id == id and wording.is_quoted(entry))
+      and if options.print {
+        io.write_stdout("{lines.join("\n")}\n") returned _
+      } else {
+        last deliver returned 0
+      }
+  }
+
+  // The report that he's given is the one that was made of those entries.
+  claim before deliver(_, ticket, _) {
+    last wording.report returned lines and ticket.script == lines
+  }
+
   entries = store.missed()
   script = wording.report(entries, Clock.now())
   if options.print {
@@ -118,6 +150,8 @@ fn forget(store: Store, number: Int) -> u8 {
 }
 
 fn deliver(store: Store, ticket: Ticket, edit control: JobControl) -> u8 {
+  claim if succeeds { (result == 0) == (reader.read_aloud returned :heard) }
+
   match reader.read_aloud(store, ticket, edit control) {
     :heard => 0
     :missed(reason) => io.report(3, "voice: the message {system.unquoted_line(reason.phrase)}")

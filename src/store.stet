@@ -43,6 +43,10 @@ pub fn Store.speaking_lock(self) -> Path { "{@folder}/speaking.lock" }
 fn Store.text_file(self, id: Id) -> Path { "{@folder}/texts/{id}" }
 
 pub fn Store.submit(self, message: Message, script: [Text]) -> Ticket {
+  claim if succeeds {
+    result.script == script and last Board.submit(_, _) returned id and id == result.id
+  }
+
   @change((edit board) => @issue_ticket(board.submit(message), script))
 }
 

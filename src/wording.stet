@@ -15,6 +15,13 @@ pub fn reminder(message: Message, script: [Text]) -> Text {
 
 // Returns the lines that tell the listener what he missed.
 pub fn report(entries: [Missed], now: Moment) -> List<Text> {
+  // What `is_quoted` lets him clear is in the report, to its last sentence.
+  claim every entry in entries {
+    if is_quoted(entry) {
+      entry.script is some(script) and script.all(line => result.has(line))
+    }
+  }
+
   if entries.is_empty() { return ["You haven't missed anything."] }
   var lines: List<Text> = ["You missed {entries.size.with_noun("message", "messages")}."]
   for entry in entries {
