@@ -42,6 +42,22 @@ claim before Board.forget(_, id) {
   }
 }
 
+// The board is only saved under its lock, by a change that began by loading it. No such change
+// loses a message in any other way than those above, as it could by replacing the whole board.
+claim before Store.save(store, now) inside Store.change {
+  any io.lock(file, _, shared) returned _ { file.bytes == store.board_lock().bytes and not shared }
+    and last Store.load returned was
+    and every id, message in was.messages {
+      now.messages.has(id)
+        or message.is_report
+        or Board.finish_sentence(id: id) called
+        or Board.resume(id: id) called
+        or Board.forget(id: id) called
+    }
+}
+
+claim never uses io.save except [Store.save, Store.issue_ticket]
+
 // Makes your programs take turns speaking.
 type Voice =
   | say(text: List<Text>, Say)  // speak the text, or standard input if there's none
@@ -84,6 +100,21 @@ fn read_text(operands: [Text]) -> Text {
 }
 
 fn say(operands: [Text], options: Say) -> u8 {
+  // A message is submitted whole and from its start, on the terms that its program gave.
+  claim before Store.submit(_, message, script) {
+    last sentences.split returned all
+      and script == all
+      and message.sentence_count == all.size
+      and message.heard == 0
+      and not message.is_report
+      and message.urgency == options.urgency
+      and message.topic == options.topic
+      and match options.expires {
+        some(time) => last uptime returned now and message.expires_at == now + time
+        none => message.expires_at is none
+      }
+  }
+
   script = sentences.split(read_text(operands))
   if script.is_empty() { return io.report(2, "voice: there's nothing to say") }
   message = Message {

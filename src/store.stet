@@ -40,12 +40,13 @@ pub fn Store.open() -> Store {
 
 pub fn Store.speaking_lock(self) -> Path { "{@folder}/speaking.lock" }
 
+pub fn Store.board_lock(self) -> Path { "{@folder}/board.lock" }
+
 fn Store.text_file(self, id: Id) -> Path { "{@folder}/texts/{id}" }
 
 pub fn Store.submit(self, message: Message, script: [Text]) -> Ticket {
-  claim if succeeds {
-    result.script == script and last Board.submit(_, _) returned id and id == result.id
-  }
+  claim if succeeds { result.script == script }
+  claim if succeeds { last Board.submit returned id and result.id == id }
 
   @change((edit board) => @issue_ticket(board.submit(message), script))
 }
@@ -102,19 +103,25 @@ pub fn Store.look(self) -> Board {
 
 // Brings the board up to date, applies a change and saves the result, while other changes wait.
 pub fn Store.change<R: Owned, E>(self, apply: fn(edit Board) -> R fails E) -> R {
-  _lock = io.lock("{@folder}/board.lock")
+  _lock = io.lock(@board_lock())
   was = @load()
   var board = copy was
   for id, message in was.messages {
+    invariant every other, loaded in was.messages {
+      loaded.is_report or (board.messages.get(other) is some(kept) and not kept.is_report)
+    }
+
     if message.status is :waiting and not @has_owner(id) { board.miss(id, :stopped) }
   }
 
   board.expire(uptime())
   answer = apply(edit board)
-  if board != was { io.save("{@folder}/board", bytes.encode(board)) }
+  if board != was { @save(board) }
   if was.messages.any((id, _) => not board.messages.has(id)) { @remove_unused_texts(board) }
   answer
 }
+
+fn Store.save(self, board: Board) { io.save("{@folder}/board", bytes.encode(board)) }
 
 fn Store.load(self) -> Board {
   file: Path = "{@folder}/board"
