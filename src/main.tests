@@ -1,60 +1,14 @@
 // These tests run several copies of the real main on a simulated machine.
-import io
 import sim
-import sockets
 import tasks
 import server/scenarios {
   CommandResult, HostProcess, main_host, move_clock, power_loss, read_file, remove_file,
   run_command, start_command, wait, write_file,
 }
-
-// One run of the speech program.
-data Utterance { line: Text, began: Moment, is_finished: Bool = false }
-
-// The listener. Every test checks that he never hears two voices at once.
-shared port Ear = Listener { begin, hear, finish, history, transcript }
-
-type Listener { utterances: List<Utterance> = [] }
-
-fn Listener.begin(edit self, line: Str, began: Moment) -> Int {
-  @utterances.push(Utterance { line, began })
-  @utterances.size - 1
-}
-
-// An utterance may only make a sound until the next one begins.
-fn Listener.hear(self, utterance: Int) { expect utterance == @utterances.size - 1 }
-
-fn Listener.finish(edit self, utterance: Int) { @utterances[utterance].is_finished = true }
-
-fn Listener.history(self) -> List<Utterance> { @utterances }
-
-fn Listener.transcript(self) -> List<Text> {
-  @utterances.map(each => if each.is_finished { each.line } else { "{each.line} (cut)" })
-}
+import ./evening { Evening, play }
+import ./household { Ear, Listener, exit_codes, missed_list, speech_program, start_and_wait }
 
 with Ear = Listener {}
-
-// Takes a second over any line, apart from the two that make it fail and hang. It ignores SIGTERM
-// if the line has "Stubborn" in it.
-fn speech_program() -> u8 {
-  input = io.read_stdin() catch _ { return 1 }
-  line = input.utf8_lossy().trim_suffix("\n")
-  if line == "Fail." { return 7 }
-  if not line.contains("Stubborn") { return utter(line) }
-  sockets.receive_signals([:term], _ => utter(line))
-}
-
-fn utter(line: Str) -> u8 {
-  utterance = Ear.begin(line, Clock.now())
-  if line == "Hang." { _ = tasks.sleep(24h) }
-  for _ in 0..10 {
-    if tasks.sleep(100ms) is not :woke { return 1 }
-    Ear.hear(utterance)
-  }
-
-  Ear.finish(utterance)
-  0
-}
 
 fn at_home(scene: fn()) {
   scenarios.run(
@@ -64,10 +18,6 @@ fn at_home(scene: fn()) {
     other_programs: _ => speech_program(),
     scene,
   )
-}
-
-fn exit_codes(copies: [HostProcess]) -> List<Int> {
-  copies.map(process => process.wait_for_exit(5m) else panic("a copy didn't end"))
 }
 
 test "the text comes from the arguments or from standard input" with scenarios {
@@ -102,13 +52,6 @@ test "a speech program that fails or hangs is reported, and doesn't hold up the 
     expect stuck.stderr() == "voice: the speech program got stuck\n"
     expect Ear.transcript() == ["Hang. (cut)", "Mail."]
   })
-}
-
-// Starts a copy, and lets it run for a while.
-fn start_and_wait(arguments: Str, time: Duration) -> HostProcess {
-  process = start_command(arguments)
-  wait(time)
-  process
 }
 
 test "a more urgent message goes in between two sentences, and an equal one waits" with scenarios {
@@ -223,12 +166,6 @@ test "a message supersedes the unfinished ones with its topic, and no others" wi
     expect two.stderr() == "voice: the message was replaced by newer news\n"
     expect Ear.transcript() == ["One letter. (cut)", "Rain.", "Three letters."]
   })
-}
-
-fn missed_list() -> List<Text> {
-  result = run_command("missed --print")
-  expect result.exit_code == 0
-  result.stdout.lines().map(line => copy line)
 }
 
 test "whatever wasn't heard is in the missed list, with the reason" with scenarios {
@@ -444,69 +381,12 @@ test "a sentence that ends just as an urgent message comes isn't repeated" with 
   })
 }
 
-type Tenths = Int where 1 <= it <= 30
-
-// A program submits two sentences. The next does so `gap` later, and this one may be killed then.
-data Submission { urgency: Urgency, is_mail: Bool, lifetime: Tenths?, gap: Tenths, is_killed: Bool }
-
-type Evening = List<Submission> where it.size <= 6
-
-fn Submission.arguments(self, number: Int) -> Text {
-  topic = if @is_mail { "--topic mail" } else { "" }
-  expiry = if @lifetime is some(tenths) { "--expires {tenths * 100}ms" } else { "" }
-  "say -u {@urgency.name} -t M{number} {topic} {expiry} M{number} one. M{number} two."
-}
-
-// This judges only by what the listener hears, and by the missed list.
 test "the rules hold however the programs come and go" (evening: Evening) with scenarios {
   set_time_limit(120s)
 
   // A message is then submitted at the moment that its copy starts, so the times below are exact.
   sim.set_max_delay(0ms)
-  at_home(() => {
-    var copies = List<HostProcess>(), starts = List<Moment>()
-    for number, submission in evening {
-      starts.push(Clock.now())
-      copies.push(start_and_wait(submission.arguments(number), submission.gap * 100ms))
-      if submission.is_killed { copies[number].signal(:kill) }
-    }
-
-    codes = exit_codes(copies)
-    missed = missed_list()
-    history = Ear.history()
-    for number, submission in evening {
-      script: List<Text> = ["M{number} one.", "M{number} two."]
-      reminder = "Back to M{number}."
-      var heard = 0, latest: Int? = none
-      for position, utterance in history {
-        if not utterance.line.contains("M{number}") { continue }
-
-        // Nothing is skipped or said twice, and there's a reminder just when it was interrupted.
-        was_interrupted = latest is some(before) and before != position - 1
-        expect utterance.line == if was_interrupted { reminder } else { script[heard] }
-        if utterance.is_finished and not was_interrupted { heard += 1 }
-        latest = position
-
-        // Nothing outdated is begun.
-        if submission.lifetime is some(tenths) {
-          expect utterance.began <= starts[number] + tenths * 100ms
-        }
-
-        for later in number + 1..evening.size {
-          if submission.is_mail and evening[later].is_mail {
-            expect utterance.began <= starts[later]
-          }
-        }
-      }
-
-      // It was heard or it's in the missed list, and it's only missed for a reason.
-      if heard < 2 { expect missed.has(script[1]) and codes[number] != 0 }
-      if codes[number] == 0 { expect not missed.has(script[1]) }
-      if not submission.is_killed and not submission.is_mail and submission.lifetime is none {
-        expect codes[number] == 0
-      }
-    }
-  })
+  at_home(() => play(evening))
 }
 
 test "whatever fails, no sentence is skipped and the voice is free afterward" with scenarios {
