@@ -1,7 +1,16 @@
 // Plays a generated evening, and judges it only by what the listener hears and by the missed list.
-import server/scenarios { HostProcess }
+import server/scenarios { HostProcess, start_command, wait }
 import ./board { Urgency }
-import ./household { Ear, exit_codes, missed_list, start_and_wait }
+import ./household { Ear, Utterance, exit_codes, missed_list }
+
+// How often the speech program has to make a sound, for the checks on timing.
+pub const fine_tick = 25ms
+
+// How soon a cut has to come, by NOTES.md.
+const max_cut_delay = 50ms
+
+// One copy may take that long to step aside, and the next as long again to notice.
+const max_silence = 2 * max_cut_delay + fine_tick
 
 pub type Tenths = Int where 1 <= it <= 30
 
@@ -16,51 +25,162 @@ pub data Submission {
 
 pub type Evening = List<Submission> where it.size <= 6
 
-fn Submission.arguments(self, number: Int) -> Text {
-  topic = if @is_mail { "--topic mail" } else { "" }
-  expiry = if @lifetime is some(tenths) { "--expires {tenths * 100}ms" } else { "" }
-  "say -u {@urgency.name} -t M{number} {topic} {expiry} M{number} one. M{number} two."
+// One copy of the program: what it has to say, and what has been done to it.
+data Run {
+  process: HostProcess,
+  started: Moment,
+  title: Text,
+  script: List<Text>,
+  urgency: Urgency,
+  is_mail: Bool = false,
+  expires: Moment? = none,
+  superseded: Moment? = none,
+  killed: Moment? = none,
+}
+
+data Span { from: Moment, to: Moment }
+
+fn Span.overlap(self, other: Span) -> Duration { min(@to, other.to) - max(@from, other.from) }
+
+fn Utterance.span(self) -> Span { Span { from: @began, to: @ended } }
+
+fn Run.reminder(self) -> Text { "Back to {@title}." }
+
+// Returns the sentences of this run that he heard to their end.
+fn Run.heard(self) -> List<Utterance> {
+  Ear.history().filter(said => {
+    said.speaker == @process and said.is_finished and said.line != @reminder()
+  })
+}
+
+fn Run.is_heard(self) -> Bool { @heard().size == @script.size }
+
+// Returns when it stopped wanting the voice for good, if it has.
+fn Run.ended(self) -> Moment? {
+  completed = if @is_heard() { @heard().last()?.ended } else { none }
+  [completed, @expires, @superseded, @killed]
+    .filter_map(time => time)
+    .filter(time => time <= Clock.now())
+    .min()
+}
+
+// Returns the times when it was in line, either speaking or waiting to.
+fn Run.stints(self) -> List<Span> { [Span { from: @started, to: @ended() else Clock.now() }] }
+
+type Home { runs: List<Run> = [] }
+
+fn Home.submit(edit self, submission: Submission) {
+  now = Clock.now()
+  title = "M{@runs.size}"
+  script: List<Text> = ["{title} one.", "{title} two."]
+  topic = if submission.is_mail { "--topic mail" } else { "" }
+  expiry = if submission.lifetime is some(tenths) { "--expires {tenths * 100}ms" } else { "" }
+  for edit earlier in @runs {
+    if submission.is_mail and earlier.is_mail { earlier.superseded = earlier.superseded else now }
+  }
+
+  options = "-u {submission.urgency.name} -t {title} {topic} {expiry}"
+  @runs.push(Run {
+    process: start_command("say {options} {script.join(" ")}"),
+    started: now,
+    title,
+    script,
+    urgency: submission.urgency,
+    is_mail: submission.is_mail,
+    expires: submission.lifetime.map(tenths => now + tenths * 100ms),
+  })
+}
+
+fn Run.kill(edit self) {
+  @process.signal(:kill)
+  @killed = @killed else Clock.now()
+}
+
+// Rules 3 and 4. Nothing is skipped or said twice, and there's a reminder just when it was
+// interrupted.
+fn Run.check_lines(self) {
+  var heard = 0, latest: Int? = none
+  for position, said in Ear.history() {
+    if said.speaker != @process { continue }
+    was_interrupted = latest is some(before) and before != position - 1
+    expect said.line == if was_interrupted { @reminder() } else { @script[heard] }
+    if said.is_finished and not was_interrupted { heard += 1 }
+    latest = position
+  }
+}
+
+// Rule 5, and the order of turns. A line only begins while its message is in line with none ahead
+// of it. It's cut off once the message has left the line, and otherwise only by an urgent one.
+fn Home.check_turn(self, said: Utterance) {
+  position = @runs.find_where(run => run.process == said.speaker) else panic("a run spoke it")
+  own = @runs[position]
+  stint = own.stints().last_where(span => span.from <= said.began) else panic("it had started")
+  expect said.began <= stint.to and said.ended <= stint.to + max_cut_delay
+
+  var may_be_cut = stint.to <= said.ended + fine_tick
+  for other_position, other in @runs {
+    is_ahead = other.urgency.rank > own.urgency.rank
+      or (other.urgency == own.urgency and other_position < position)
+    if not is_ahead { continue }
+    for span in other.stints() {
+      expect not (span.from < said.began < span.to)
+      if other.urgency is :urgent and own.urgency is not :urgent {
+        // Rule 2. The urgent message doesn't wait for the end of this line.
+        expect span.overlap(said.span()) <= max_cut_delay
+        may_be_cut = may_be_cut or span.overlap(said.span()) >= -fine_tick
+      }
+    }
+  }
+
+  expect said.is_finished or may_be_cut
+}
+
+// Rule 7, and the rest of rule 2. The voice is never idle for long while a message is in line.
+fn Home.check_silences(self) {
+  var silences = List<Span>(), since = Moment.epoch()
+  for said in Ear.history() {
+    silences.push(Span { from: since, to: said.began })
+    since = said.ended
+  }
+
+  silences.push(Span { from: since, to: Clock.now() })
+  for stint in @runs.flat_map(run => run.stints()) {
+    for silence in silences { expect stint.overlap(silence) <= max_silence }
+  }
+}
+
+// Rule 6. The list has just the messages that are over and weren't heard, each of them whole.
+fn Home.check_missed_list(self) {
+  missed = @runs.filter(run => run.ended() is not none and not run.is_heard()).reversed()
+  list = missed_list()
+  expect list.size == 1 + 3 * missed.size
+  for position, run in missed {
+    entry = list[1 + 3 * position..].first_items(3)
+    expect entry[0].starts_with("{run.title}, from ") and entry[1..] == run.script
+  }
 }
 
 pub fn play(evening: Evening) {
-  var copies = List<HostProcess>(), starts = List<Moment>()
+  var home = Home {}
   for number, submission in evening {
-    starts.push(Clock.now())
-    copies.push(start_and_wait(submission.arguments(number), submission.gap * 100ms))
-    if submission.is_killed { copies[number].signal(:kill) }
+    home.submit(submission)
+    wait(submission.gap * 100ms)
+    if submission.is_killed { home.runs[number].kill() }
   }
 
-  codes = exit_codes(copies)
-  missed = missed_list()
-  history = Ear.history()
-  for number, submission in evening {
-    script: List<Text> = ["M{number} one.", "M{number} two."]
-    reminder = "Back to M{number}."
-    var heard = 0, latest: Int? = none
-    for position, utterance in history {
-      if not utterance.line.contains("M{number}") { continue }
+  codes = exit_codes(home.runs.map(run => run.process))
+  for position, run in home.runs {
+    run.check_lines()
 
-      // Nothing is skipped or said twice, and there's a reminder just when it was interrupted.
-      was_interrupted = latest is some(before) and before != position - 1
-      expect utterance.line == if was_interrupted { reminder } else { script[heard] }
-      if utterance.is_finished and not was_interrupted { heard += 1 }
-      latest = position
-
-      // Nothing outdated is begun.
-      if submission.lifetime is some(tenths) {
-        expect utterance.began <= starts[number] + tenths * 100ms
-      }
-
-      for later in number + 1..evening.size {
-        if submission.is_mail and evening[later].is_mail { expect utterance.began <= starts[later] }
-      }
-    }
-
-    // It was heard or it's in the missed list, and it's only missed for a reason.
-    if heard < 2 { expect missed.has(script[1]) and codes[number] != 0 }
-    if codes[number] == 0 { expect not missed.has(script[1]) }
-    if not submission.is_killed and not submission.is_mail and submission.lifetime is none {
-      expect codes[number] == 0
+    // A message is only missed for a reason, and its program is told so.
+    expect run.ended() is not none
+    if not run.is_heard() { expect codes[position] != 0 }
+    if run.killed is none {
+      expect codes[position] == if run.is_heard() { 0 } else { 3 }
     }
   }
+
+  for said in Ear.history() { home.check_turn(said) }
+  home.check_silences()
+  home.check_missed_list()
 }

@@ -2,23 +2,34 @@
 import io
 import sockets
 import tasks
-import server/scenarios { HostProcess, run_command, start_command, wait }
+import unix
+import server/scenarios { HostProcess, process_with_pid, run_command, start_command, wait }
 
-// One run of the speech program.
-pub data Utterance { line: Text, began: Moment, is_finished: Bool = false }
+// One run of the speech program. `speaker` is the copy that started it, and `ended` is its last
+// sound, so a cut came within a tick after that.
+pub data Utterance {
+  line: Text,
+  speaker: HostProcess,
+  began: Moment,
+  ended: Moment,
+  is_finished: Bool = false,
+}
 
 // The listener. Every test checks that he never hears two voices at once.
 pub shared port Ear = Listener { begin, hear, finish, history, transcript }
 
 pub type Listener { pub utterances: List<Utterance> = [] }
 
-pub fn Listener.begin(edit self, line: Str, began: Moment) -> Int {
-  @utterances.push(Utterance { line, began })
+pub fn Listener.begin(edit self, line: Str, speaker: HostProcess, began: Moment) -> Int {
+  @utterances.push(Utterance { line, speaker, began, ended: began })
   @utterances.size - 1
 }
 
 // An utterance may only make a sound until the next one begins.
-pub fn Listener.hear(self, utterance: Int) { expect utterance == @utterances.size - 1 }
+pub fn Listener.hear(edit self, utterance: Int, now: Moment) {
+  expect utterance == @utterances.size - 1
+  @utterances[utterance].ended = now
+}
 
 pub fn Listener.finish(edit self, utterance: Int) { @utterances[utterance].is_finished = true }
 
@@ -29,21 +40,21 @@ pub fn Listener.transcript(self) -> List<Text> {
 }
 
 // Takes a second over any line, apart from the two that make it fail and hang. It ignores SIGTERM
-// if the line has "Stubborn" in it.
-pub fn speech_program() -> u8 {
+// if the line has "Stubborn" in it, and makes a sound at each tick.
+pub fn speech_program(tick: Duration) -> u8 {
   input = io.read_stdin() catch _ { return 1 }
   line = input.utf8_lossy().trim_suffix("\n")
   if line == "Fail." { return 7 }
-  if not line.contains("Stubborn") { return utter(line) }
-  sockets.receive_signals([:term], _ => utter(line))
+  if not line.contains("Stubborn") { return utter(line, tick) }
+  sockets.receive_signals([:term], _ => utter(line, tick))
 }
 
-fn utter(line: Str) -> u8 {
-  utterance = Ear.begin(line, Clock.now())
+fn utter(line: Str, tick: Duration) -> u8 {
+  utterance = Ear.begin(line, process_with_pid(Process.identity().parent), Clock.now())
   if line == "Hang." { _ = tasks.sleep(24h) }
-  for _ in 0..10 {
-    if tasks.sleep(100ms) is not :woke { return 1 }
-    Ear.hear(utterance)
+  for _ in 0..1s / tick {
+    if tasks.sleep(tick) is not :woke { return 1 }
+    Ear.hear(utterance, Clock.now())
   }
 
   Ear.finish(utterance)

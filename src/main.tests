@@ -5,17 +5,17 @@ import server/scenarios {
   CommandResult, HostProcess, main_host, move_clock, power_loss, read_file, remove_file,
   run_command, start_command, wait, write_file,
 }
-import ./evening { Evening, play }
+import ./evening { Evening, fine_tick, play }
 import ./household { Ear, Listener, exit_codes, missed_list, speech_program, start_and_wait }
 
 with Ear = Listener {}
 
-fn at_home(scene: fn()) {
+fn at_home(tick: Duration = 100ms, scene: fn()) {
   scenarios.run(
     main,
     autostart: false,
     settings: ["HOME=/home/al"],
-    other_programs: _ => speech_program(),
+    other_programs: _ => speech_program(tick),
     scene,
   )
 }
@@ -386,7 +386,7 @@ test "the rules hold however the programs come and go" (evening: Evening) with s
 
   // A message is then submitted at the moment that its copy starts, so the times below are exact.
   sim.set_max_delay(0ms)
-  at_home(() => play(evening))
+  at_home(tick: fine_tick, () => play(evening))
 }
 
 test "whatever fails, no sentence is skipped and the voice is free afterward" with scenarios {
