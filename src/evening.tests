@@ -6,21 +6,35 @@ import ./household { Ear, Utterance, exit_codes, missed_list }
 // How often the speech program has to make a sound, for the checks on timing.
 pub const fine_tick = 25ms
 
+// The simulated machine runs each tick a fraction of a millisecond late.
+const longest_tick = fine_tick + 1ms
+
 // How soon a cut has to come, by NOTES.md.
 const max_cut_delay = 50ms
 
-// One copy may take that long to step aside, and the next as long again to notice.
-const max_silence = 2 * max_cut_delay + fine_tick
+// Each save takes the simulated disk a few milliseconds, so the board hears of things this late.
+const max_board_delay = 40ms
+
+// One copy may take as long as a cut to step aside, and the next as long again to notice.
+const max_silence = 2 * max_cut_delay + longest_tick
 
 pub type Tenths = Int where 1 <= it <= 30
 
-// A program submits two sentences. The next does so `gap` later, and this one may be killed then.
+// Picks one of the copies that have been started, counting back from the latest.
+pub type Pick = Int where 0 <= it <= 5
+
+// Each of these apart from a kill is followed by a wait.
+pub type Event = kill(Pick) | suspend(Pick, Tenths) | wake(Pick, Tenths)
+
+pub type Events = List<Event> where it.size <= 4
+
+// A program submits two sentences. The events begin `gap` later, and the next program follows them.
 pub data Submission {
   urgency: Urgency,
   is_mail: Bool,
   lifetime: Tenths?,
   gap: Tenths,
-  is_killed: Bool,
+  events: Events,
 }
 
 pub type Evening = List<Submission> where it.size <= 6
@@ -36,6 +50,8 @@ data Run {
   expires: Moment? = none,
   superseded: Moment? = none,
   killed: Moment? = none,
+  pauses: List<Span> = [],
+  suspended_since: Moment? = none,
 }
 
 data Span { from: Moment, to: Moment }
@@ -65,7 +81,18 @@ fn Run.ended(self) -> Moment? {
 }
 
 // Returns the times when it was in line, either speaking or waiting to.
-fn Run.stints(self) -> List<Span> { [Span { from: @started, to: @ended() else Clock.now() }] }
+fn Run.stints(self) -> List<Span> {
+  ended = @ended() else Clock.now()
+  var stints = List<Span>(), from = @started
+  for pause in @pauses {
+    if pause.from >= ended { break }
+    stints.push(Span { from, to: pause.from })
+    from = pause.to
+  }
+
+  if from <= ended { stints.push(Span { from, to: ended }) }
+  stints
+}
 
 type Home { runs: List<Run> = [] }
 
@@ -96,15 +123,61 @@ fn Run.kill(edit self) {
   @killed = @killed else Clock.now()
 }
 
+fn Run.suspend(edit self) {
+  @process.signal(:tstp)
+  @suspended_since = @suspended_since else Clock.now()
+}
+
+fn Run.wake(edit self) {
+  @process.signal(:cont)
+  if @suspended_since.take() is some(from) { @pauses.push(Span { from, to: Clock.now() }) }
+}
+
+fn Home.position_of(self, pick: Pick) -> Int { @runs.size - 1 - pick % @runs.size }
+
+fn Home.act(edit self, event: Event) {
+  match event {
+    :kill(pick) => @runs[@position_of(pick)].kill()
+    :suspend(pick, gap) => {
+      @runs[@position_of(pick)].suspend()
+      wait(gap * 100ms)
+    }
+    :wake(pick, gap) => {
+      @runs[@position_of(pick)].wake()
+      wait(gap * 100ms)
+    }
+  }
+}
+
+// A copy that's suspended while the voice is free may have been given a turn and made no sound.
+// That counts as an interruption, though he can't hear it.
+fn Home.may_hide_a_turn(self, span: Span) -> Bool {
+  @runs.flat_map(run => run.pauses).any(pause => {
+    span.from <= pause.from <= span.to
+      and not Ear.history().any(said => said.began < pause.from < said.ended)
+  })
+}
+
 // Rules 3 and 4. Nothing is skipped or said twice, and there's a reminder just when it was
 // interrupted.
-fn Run.check_lines(self) {
+fn Home.check_lines(self, run: Run) {
   var heard = 0, latest: Int? = none
-  for position, said in Ear.history() {
-    if said.speaker != @process { continue }
-    was_interrupted = latest is some(before) and before != position - 1
-    expect said.line == if was_interrupted { @reminder() } else { @script[heard] }
-    if said.is_finished and not was_interrupted { heard += 1 }
+  history = Ear.history()
+  for position, said in history {
+    if said.speaker != run.process { continue }
+    was_interrupted = latest is some(before)
+      and (before != position - 1
+        or (history[before].line == run.reminder() and not history[before].is_finished)
+        or run.pauses.any(pause => history[before].began < pause.to <= said.began))
+
+    if said.line == run.reminder() {
+      since = latest.map(before => history[before].ended) else run.started
+      expect was_interrupted or @may_hide_a_turn(Span { from: since, to: said.began })
+    } else {
+      expect not was_interrupted and said.line == run.script[heard]
+      if said.is_finished { heard += 1 }
+    }
+
     latest = position
   }
 }
@@ -115,19 +188,22 @@ fn Home.check_turn(self, said: Utterance) {
   position = @runs.find_where(run => run.process == said.speaker) else panic("a run spoke it")
   own = @runs[position]
   stint = own.stints().last_where(span => span.from <= said.began) else panic("it had started")
-  expect said.began <= stint.to and said.ended <= stint.to + max_cut_delay
 
-  var may_be_cut = stint.to <= said.ended + fine_tick
+  // Newer news only counts once it's saved.
+  left = stint.to + if own.superseded == stint.to { max_board_delay } else { 0s }
+  expect said.began <= left and said.ended <= left + max_cut_delay
+
+  var may_be_cut = stint.to <= said.ended + longest_tick
   for other_position, other in @runs {
     is_ahead = other.urgency.rank > own.urgency.rank
       or (other.urgency == own.urgency and other_position < position)
     if not is_ahead { continue }
     for span in other.stints() {
-      expect not (span.from < said.began < span.to)
+      expect not (span.from + max_board_delay < said.began < span.to)
       if other.urgency is :urgent and own.urgency is not :urgent {
         // Rule 2. The urgent message doesn't wait for the end of this line.
-        expect span.overlap(said.span()) <= max_cut_delay
-        may_be_cut = may_be_cut or span.overlap(said.span()) >= -fine_tick
+        expect span.overlap(said.span()) <= max_board_delay + max_cut_delay
+        may_be_cut = may_be_cut or span.overlap(said.span()) >= -longest_tick
       }
     }
   }
@@ -162,15 +238,16 @@ fn Home.check_missed_list(self) {
 
 pub fn play(evening: Evening) {
   var home = Home {}
-  for number, submission in evening {
+  for submission in evening {
     home.submit(submission)
     wait(submission.gap * 100ms)
-    if submission.is_killed { home.runs[number].kill() }
+    for event in submission.events { home.act(event) }
   }
 
+  for edit run in home.runs { run.wake() }
   codes = exit_codes(home.runs.map(run => run.process))
   for position, run in home.runs {
-    run.check_lines()
+    home.check_lines(run)
 
     // A message is only missed for a reason, and its program is told so.
     expect run.ended() is not none

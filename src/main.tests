@@ -384,7 +384,7 @@ test "a sentence that ends just as an urgent message comes isn't repeated" with 
 test "the rules hold however the programs come and go" (evening: Evening) with scenarios {
   set_time_limit(120s)
 
-  // A message is then submitted at the moment that its copy starts, so the times below are exact.
+  // Only the disk then takes any time, so the judge knows when each message was in line.
   sim.set_max_delay(0ms)
   at_home(tick: fine_tick, () => play(evening))
 }
