@@ -1,5 +1,5 @@
 // Plays a generated evening, and judges it only by what the listener hears and by the missed list.
-import server/scenarios { HostProcess, start_command, wait }
+import server/scenarios { HostProcess, run_command, start_command, wait }
 import ./board { Urgency }
 import ./household { Ear, Utterance, exit_codes, missed_list }
 
@@ -24,7 +24,13 @@ pub type Tenths = Int where 1 <= it <= 30
 pub type Pick = Int where 0 <= it <= 5
 
 // Each of these apart from a kill is followed by a wait.
-pub type Event = kill(Pick) | suspend(Pick, Tenths) | wake(Pick, Tenths)
+pub type Event =
+  | kill(Pick)
+  | suspend(Pick, Tenths)
+  | wake(Pick, Tenths)
+  | resume(Pick?, Tenths)
+  | forget(Pick, Tenths)
+  | ask(clears: Bool, Tenths)  // He asks to hear the missed list.
 
 pub type Events = List<Event> where it.size <= 4
 
@@ -39,13 +45,16 @@ pub data Submission {
 
 pub type Evening = List<Submission> where it.size <= 6
 
-// One copy of the program: what it has to say, and what has been done to it.
+// One copy of the program: what it has to say, and what has been done to it. Its message's number
+// is one more than its position among the runs.
 data Run {
   process: HostProcess,
   started: Moment,
   title: Text,
-  script: List<Text>,
+  script: List<Text>,  // For a resumed message, this is only what was left.
   urgency: Urgency,
+  kind: Kind = :said,
+  is_removed: Bool = false,  // He has forgotten it, or resumed it as another run.
   is_mail: Bool = false,
   expires: Moment? = none,
   superseded: Moment? = none,
@@ -53,6 +62,9 @@ data Run {
   pauses: List<Span> = [],
   suspended_since: Moment? = none,
 }
+
+// A report has the positions of the runs that it's to clear.
+type Kind = said | resumed | report(clears: List<Int>)
 
 data Span { from: Moment, to: Moment }
 
@@ -70,6 +82,13 @@ fn Run.heard(self) -> List<Utterance> {
 }
 
 fn Run.is_heard(self) -> Bool { @heard().size == @script.size }
+
+// A kill that comes just after a sentence may keep it from being counted, as NOTES.md allows.
+fn Run.is_in_doubt(self) -> Bool {
+  @killed is some(killed)
+    and @heard().last() is some(said)
+    and killed - said.ended <= max_board_delay
+}
 
 // Returns when it stopped wanting the voice for good, if it has.
 fn Run.ended(self) -> Moment? {
@@ -96,10 +115,12 @@ fn Run.stints(self) -> List<Span> {
 
 type Home { runs: List<Run> = [] }
 
+fn whole_script(title: Str) -> List<Text> { ["{title} one.", "{title} two."] }
+
 fn Home.submit(edit self, submission: Submission) {
   now = Clock.now()
   title = "M{@runs.size}"
-  script: List<Text> = ["{title} one.", "{title} two."]
+  script = whole_script(title)
   topic = if submission.is_mail { "--topic mail" } else { "" }
   expiry = if submission.lifetime is some(tenths) { "--expires {tenths * 100}ms" } else { "" }
   for edit earlier in @runs {
@@ -135,26 +156,97 @@ fn Run.wake(edit self) {
 
 fn Home.position_of(self, pick: Pick) -> Int { @runs.size - 1 - pick % @runs.size }
 
+// Waits until the missed list isn't about to change, so that a command has only one right answer.
+fn Home.settle(self) {
+  while @runs.any(run => run.is_changing_the_list()) { wait(100ms) }
+}
+
+fn Run.is_changing_the_list(self) -> Bool {
+  is_ending_a_report = @kind is :report(_) and Ear.history().any(said => {
+    said.speaker == @process and said.line == @script.last() and is_near(said.ended)
+  })
+
+  // After a minute, the list gives the message another age.
+  is_ending_a_report or [@expires, @superseded, @started + 1m].any(time => is_near(time))
+}
+
+fn is_near(time: Moment?) -> Bool { time is some(at) and -100ms < at - Clock.now() < 100ms }
+
+// Rule 5. Only the message that he asks for comes back, with no expiry or topic.
+fn Home.resume(edit self, pick: Pick?) {
+  @settle()
+  if @runs.any(run => run.is_in_doubt()) { return }  // There's no telling where it would go on.
+  missed = @check_missed_list()
+  wanted = pick.map(picked => @position_of(picked))
+  command = if wanted is some(picked) { "resume {picked + 1}" } else { "resume" }
+  found = missed.first_where(position => {
+    run = @runs[position]
+    is_reading = run.urgency is :low and run.expires is none and run.superseded is none
+    if wanted is none { is_reading } else { position == wanted }
+  })
+
+  position = found else {
+    expect run_command(command).exit_code == 1
+    return
+  }
+
+  @runs[position].is_removed = true
+  was = @runs[position]
+  @runs.push(Run {
+    process: start_command(command),
+    started: Clock.now(),
+    title: was.title,
+    script: was.script[was.heard().size..],
+    urgency: was.urgency,
+    kind: :resumed,
+  })
+}
+
+fn Home.forget(edit self, position: Int) {
+  @settle()
+  is_missed = @check_missed_list().has(position)
+  expect run_command("forget {position + 1}").exit_code == if is_missed { 0 } else { 1 }
+  if is_missed { @runs[position].is_removed = true }
+}
+
+// The spoken list has to be the printed one, and to take its turn like any other message.
+fn Home.ask(edit self, clears: Bool) {
+  @settle()
+  missed = @check_missed_list()
+  script = missed_list()
+  @runs.push(Run {
+    process: start_command(if clears { "missed --clear" } else { "missed" }),
+    started: Clock.now(),
+    title: "what you missed",
+    script,
+    urgency: :normal,
+    kind: :report(if clears { missed } else { [] }),
+  })
+}
+
 fn Home.act(edit self, event: Event) {
   match event {
     :kill(pick) => @runs[@position_of(pick)].kill()
-    :suspend(pick, gap) => {
-      @runs[@position_of(pick)].suspend()
-      wait(gap * 100ms)
-    }
-    :wake(pick, gap) => {
-      @runs[@position_of(pick)].wake()
-      wait(gap * 100ms)
-    }
+    :suspend(pick, _) => @runs[@position_of(pick)].suspend()
+    :wake(pick, _) => @runs[@position_of(pick)].wake()
+    :resume(pick, _) => @resume(pick)
+    :forget(pick, _) => @forget(@position_of(pick))
+    :ask(clears, _) => @ask(clears)
+  }
+
+  if event is :suspend(_, gap) | :wake(_, gap) | :resume(_, gap) | :forget(_, gap) | :ask(_, gap) {
+    wait(gap * 100ms)
   }
 }
 
-// A copy that's suspended while the voice is free may have been given a turn and made no sound.
-// That counts as an interruption, though he can't hear it.
+// If the voice comes free before a copy has noticed its Ctrl-Z, it may be given a turn and make no
+// sound. That counts as an interruption, though he can't hear it.
 fn Home.may_hide_a_turn(self, span: Span) -> Bool {
   @runs.flat_map(run => run.pauses).any(pause => {
-    span.from <= pause.from <= span.to
-      and not Ear.history().any(said => said.began < pause.from < said.ended)
+    noticed = pause.from + max_cut_delay
+    span.from <= noticed
+      and pause.from <= span.to
+      and not Ear.history().any(said => said.began < pause.from and noticed < said.ended)
   })
 }
 
@@ -165,10 +257,13 @@ fn Home.check_lines(self, run: Run) {
   history = Ear.history()
   for position, said in history {
     if said.speaker != run.process { continue }
-    was_interrupted = latest is some(before)
-      and (before != position - 1
+    was_interrupted = if latest is some(before) {
+      before != position - 1
         or (history[before].line == run.reminder() and not history[before].is_finished)
-        or run.pauses.any(pause => history[before].began < pause.to <= said.began))
+        or run.pauses.any(pause => history[before].began < pause.to <= said.began)
+    } else {
+      run.kind is :resumed
+    }
 
     if said.line == run.reminder() {
       since = latest.map(before => history[before].ended) else run.started
@@ -225,15 +320,38 @@ fn Home.check_silences(self) {
   }
 }
 
-// Rule 6. The list has just the messages that are over and weren't heard, each of them whole.
-fn Home.check_missed_list(self) {
-  missed = @runs.filter(run => run.ended() is not none and not run.is_heard()).reversed()
-  list = missed_list()
-  expect list.size == 1 + 3 * missed.size
-  for position, run in missed {
-    entry = list[1 + 3 * position..].first_items(3)
-    expect entry[0].starts_with("{run.title}, from ") and entry[1..] == run.script
+// Returns whether a run has to be in the missed list, or none if a kill has left that in doubt.
+fn Home.is_missed(self, position: Int) -> Bool? {
+  run = @runs[position]
+  if run.kind is :report(_) or run.is_removed or run.ended() is none { return false }
+  if run.is_heard() {
+    return if run.is_in_doubt() { none } else { false }
   }
+
+  clearing = @runs.filter(other => {
+    other.kind is :report(clears) and clears.has(position) and other.is_heard()
+  })
+
+  if clearing.is_empty() { return true }
+  if clearing.all(report => report.is_in_doubt()) { none } else { false }
+}
+
+// Rule 6. The list has just the messages that he neither heard nor removed, each of them whole.
+// Returns their runs' positions, newest first.
+fn Home.check_missed_list(self) -> List<Int> {
+  list = missed_list()
+  var missed = List<Int>(), at = 1
+  for position, run in reverse @runs {
+    entry = list[at..].first_items(3)
+    is_listed = entry is [heading, _, _] and heading.starts_with("{run.title}, from ")
+    if not (@is_missed(position) else is_listed) { continue }
+    expect is_listed and entry[1..] == whole_script(run.title)
+    missed.push(position)
+    at += 3
+  }
+
+  expect at == list.size
+  missed
 }
 
 pub fn play(evening: Evening) {
@@ -259,5 +377,5 @@ pub fn play(evening: Evening) {
 
   for said in Ear.history() { home.check_turn(said) }
   home.check_silences()
-  home.check_missed_list()
+  _ = home.check_missed_list()
 }
