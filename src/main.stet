@@ -56,6 +56,15 @@ claim before Store.save(store, now) inside Store.change {
     }
 }
 
+// Nor does one put a missed message back in line, as it could by saving an older copy of the board.
+claim before Store.save(_, now) inside Store.change {
+  last Store.load returned was and every id, message in was.messages {
+    message.status is :waiting or now.messages.get(id)?.status is not some(:waiting)
+  }
+}
+
+claim never uses Board.submit except [Store.submit, Board.resume]
+claim never uses Store.submit except [say, tell_missed]
 claim never uses io.save except [Store.save, Store.issue_ticket]
 
 // Makes your programs take turns speaking.

@@ -111,6 +111,10 @@ pub fn Store.change<R: Owned, E>(self, apply: fn(edit Board) -> R fails E) -> R 
       loaded.is_report or (board.messages.get(other) is some(kept) and not kept.is_report)
     }
 
+    invariant every other, loaded in was.messages {
+      loaded.status is :waiting or board.messages.get(other)?.status is not some(:waiting)
+    }
+
     if message.status is :waiting and not @has_owner(id) { board.miss(id, :stopped) }
   }
 
