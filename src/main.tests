@@ -304,6 +304,29 @@ test "news that was stopped is superseded too, and isn't taken for his reading" 
   })
 }
 
+test "news that was resumed and stopped again is still superseded" with scenarios {
+  at_home(() => {
+    start_and_wait("say -u low -t Kim One.", 300ms).signal(:int)
+    start_and_wait("say -u low -t Weather --topic weather Rain.", 300ms).signal(:int)
+    start_and_wait("resume", 300ms).signal(:int)
+    expect run_command("say --topic weather Sun.") == CommandResult {}
+    expect run_command("resume") == CommandResult {}
+    expect Ear.transcript()[3..] == ["Sun.", "Back to Kim.", "One."]
+    expect missed_list().has("Weather, from a moment ago, was replaced by newer news.")
+  })
+}
+
+test "old news that he asked for once and stopped isn't taken for his reading" with scenarios {
+  at_home(() => {
+    start_and_wait("say -u low -t Kim One.", 300ms).signal(:int)
+    _ = start_and_wait("say -u low {each("--expires 200ms", "--topic weather")} Rain.", 300ms)
+    expect run_command("say --topic weather Sun.") == CommandResult {}
+    start_and_wait("resume 2", 300ms).signal(:int)
+    expect run_command("resume") == CommandResult {}
+    expect Ear.transcript()[4..] == ["Back to Kim.", "One."]
+  })
+}
+
 test "of two copies that resume the same reading, one reads it" with scenarios {
   at_home(() => {
     start_and_wait("say -u low -t Kim One.", 300ms).signal(:kill)
