@@ -336,6 +336,16 @@ pub fn Board.resume(edit self, id: Id) -> Id? {
       and every earlier, _ in old @messages { earlier < new_id }
   }
 
+  // Resuming doesn't turn old news into a reading. If it's stopped again, newer news still finds it,
+  // and it's only offered without its number if it could have been before.
+  claim if result is some(new_id) {
+    (old @messages).get(id) is some(was)
+      and @messages.get(new_id) is some(again)
+      and again.topic == was.topic
+      and is_unfinished_reading(Message { ..again, status: :missed(:stopped) })
+        == is_unfinished_reading(was)
+  }
+
   // It isn't the last speaker, so it starts with a reminder.
   claim if result is some(new_id) { @last_speaker != new_id }
 
