@@ -43,6 +43,8 @@ pub data Message {
   status: Status = :waiting,
   has_begun: Bool = false,
   is_paused: Bool = false,
+  is_resumed: Bool = false,       // He asked for it, so newer news doesn't take it out of line.
+  may_be_outdated: Bool = false,  // It's a resumed one that had an expiry, or has had newer news.
 } where heard < sentence_count
 
 fn Message.is_in_line(self) -> Bool {
@@ -97,6 +99,16 @@ pub Board is Bytes { is_saved = true }
 
 pub fn Board.new() -> Board { Board { messages: Map(), next_id: 1 } }
 
+spec fn after_news(was: Message, topic: Text?) -> Message {
+  if was.status is :missed(:expired) or was.topic is none or was.topic != topic {
+    was
+  } else if was.is_resumed and was.status is :waiting {
+    Message { ..was, may_be_outdated: true }
+  } else {
+    Message { ..was, status: :missed(:superseded) }
+  }
+}
+
 // Adds a message, which supersedes any with the same topic that hasn't expired. That includes one
 // that was stopped, or `unfinished_reading` could offer it as if it were still news.
 pub fn Board.submit(edit self, take message: Message) -> Id {
@@ -104,15 +116,8 @@ pub fn Board.submit(edit self, take message: Message) -> Id {
   claim @messages.get(result) == old message
   claim every id: Id {
     id == result
-      or @messages.get(id) == (old @messages).get(id).map(was => {
-        if was.status is not :missed(:expired)
-            and was.topic is not none
-            and was.topic == (old message).topic {
-          Message { ..was, status: :missed(:superseded) }
-        } else {
-          was
-        }
-      })
+      or @messages.get(id)
+        == (old @messages).get(id).map(was => after_news(was, (old message).topic))
   }
 
   // Old news isn't left where `resume` with no number would find it.
@@ -121,12 +126,26 @@ pub fn Board.submit(edit self, take message: Message) -> Id {
   }
 
   for _, edit earlier in @messages {
+    invariant every id: Id {
+      @messages.get(id) == (old @messages).get(id).map(was => {
+        if _rest.has(id) { was } else { after_news(was, message.topic) }
+      })
+    }
+
     if earlier.status is :missed(:expired) { continue }
     if earlier.topic is some(topic) and message.topic == topic {
-      earlier.status = :missed(:superseded)
+      if earlier.is_resumed and earlier.status is :waiting {
+        earlier.may_be_outdated = true
+      } else {
+        earlier.status = :missed(:superseded)
+      }
     }
   }
 
+  @add(message)
+}
+
+fn Board.add(edit self, take message: Message) -> Id {
   id = @next_id
   @next_id += 1
   @messages[id] = message
@@ -287,6 +306,7 @@ pub fn Board.miss(edit self, id: Id, reason: Reason) {
 spec fn is_unfinished_reading(message: Message) -> Bool {
   message.urgency is :low
     and message.expires_at is none
+    and not message.may_be_outdated
     and message.status is :missed(:stopped) | :missed(:speech_failed)
 }
 
@@ -303,13 +323,14 @@ pub fn Board.unfinished_reading(self) -> Id? {
     .filter(entry => {
       entry.value.urgency is :low
         and entry.value.expires_at is none
+        and not entry.value.may_be_outdated
         and entry.value.status is :missed(:stopped) | :missed(:speech_failed)
     })
     .max_by(entry => entry.key)?.key
 }
 
 // Puts a missed message back in line under a new id, since its first copy may not have exited yet.
-// The listener asked for it, so it no longer expires, and it has no topic to supersede newer news.
+// The listener asked for it, so it no longer expires, and it doesn't supersede newer news.
 pub fn Board.resume(edit self, id: Id) -> Id? {
   claim (result is not none) == ((old @messages).get(id) is some(was) and was.status is :missed(_))
   claim if result is some(new_id) {
@@ -323,7 +344,7 @@ pub fn Board.resume(edit self, id: Id) -> Id? {
       and not @messages.has(id)
   }
 
-  // It's the same message at the end of the line, less its expiry and topic.
+  // It's the same message at the end of the line, less its expiry.
   claim if result is some(new_id) {
     (old @messages).get(id) is some(was)
       and @messages.get(new_id) is some(again)
@@ -332,12 +353,12 @@ pub fn Board.resume(edit self, id: Id) -> Id? {
       and again.submitted == was.submitted
       and again.is_report == was.is_report
       and again.expires_at is none
-      and again.topic is none
+      and again.is_resumed
       and every earlier, _ in old @messages { earlier < new_id }
   }
 
-  // Resuming doesn't turn old news into a reading. If it's stopped again, newer news still finds it,
-  // and it's only offered without its number if it could have been before.
+  // Resuming doesn't turn old news into a reading. If it's stopped again, newer news still finds
+  // it, and it's only offered without its number if it could have been before.
   claim if result is some(new_id) {
     (old @messages).get(id) is some(was)
       and @messages.get(new_id) is some(again)
@@ -358,15 +379,18 @@ pub fn Board.resume(edit self, id: Id) -> Id? {
   if was.status is not :missed(_) { return none }
   again = Message {
     ..was,
-    topic: none,
     expires_at: none,
     status: :waiting,
     has_begun: true,
     is_paused: false,
+    is_resumed: true,
+    may_be_outdated: was.may_be_outdated
+      or was.expires_at is not none
+      or was.status is :missed(:expired) | :missed(:superseded),
   }
 
   @messages.swap_remove(id)
-  @submit(again)
+  @add(again)
 }
 
 // Removes a message from the missed list. Returns false if it isn't there.

@@ -56,6 +56,7 @@ data Run {
   kind: Kind = :said,
   is_removed: Bool = false,  // He has forgotten it, or resumed it as another run.
   is_mail: Bool = false,
+  is_old_news: Bool = false,  // It was given an expiry, or newer mail has come.
   expires: Moment? = none,
   superseded: Moment? = none,
   killed: Moment? = none,
@@ -124,7 +125,9 @@ fn Home.submit(edit self, submission: Submission) {
   topic = if submission.is_mail { "--topic mail" } else { "" }
   expiry = if submission.lifetime is some(tenths) { "--expires {tenths * 100}ms" } else { "" }
   for edit earlier in @runs {
-    if submission.is_mail and earlier.is_mail { earlier.superseded = earlier.superseded else now }
+    if not (submission.is_mail and earlier.is_mail) { continue }
+    earlier.is_old_news = true
+    if earlier.kind is :said { earlier.superseded = earlier.superseded else now }
   }
 
   options = "-u {submission.urgency.name} -t {title} {topic} {expiry}"
@@ -135,6 +138,7 @@ fn Home.submit(edit self, submission: Submission) {
     script,
     urgency: submission.urgency,
     is_mail: submission.is_mail,
+    is_old_news: submission.lifetime is not none,
     expires: submission.lifetime.map(tenths => now + tenths * 100ms),
   })
 }
@@ -172,7 +176,7 @@ fn Run.is_changing_the_list(self) -> Bool {
 
 fn is_near(time: Moment?) -> Bool { time is some(at) and -100ms < at - Clock.now() < 100ms }
 
-// Rule 5. Only the message that he asks for comes back, with no expiry or topic.
+// Rule 5. Only the message that he asks for comes back, and no expiry or newer mail ends it.
 fn Home.resume(edit self, pick: Pick?) {
   @settle()
   if @runs.any(run => run.is_in_doubt()) { return }  // There's no telling where it would go on.
@@ -181,7 +185,7 @@ fn Home.resume(edit self, pick: Pick?) {
   command = if wanted is some(picked) { "resume {picked + 1}" } else { "resume" }
   found = missed.first_where(position => {
     run = @runs[position]
-    is_reading = run.urgency is :low and run.expires is none and run.superseded is none
+    is_reading = run.urgency is :low and not run.is_old_news
     if wanted is none { is_reading } else { position == wanted }
   })
 
@@ -199,6 +203,8 @@ fn Home.resume(edit self, pick: Pick?) {
     script: was.script[was.heard().size..],
     urgency: was.urgency,
     kind: :resumed,
+    is_mail: was.is_mail,
+    is_old_news: was.is_old_news,
   })
 }
 

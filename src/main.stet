@@ -63,7 +63,8 @@ claim before Store.save(_, now) inside Store.change {
   }
 }
 
-claim never uses Board.submit except [Store.submit, Board.resume]
+claim never uses Board.submit except [Store.submit]
+claim never uses Board.add except [Board.submit, Board.resume]
 claim never uses Store.submit except [say, tell_missed]
 claim never uses io.save except [Store.save, Store.issue_ticket]
 

@@ -327,6 +327,18 @@ test "old news that he asked for once and stopped isn't taken for his reading" w
   })
 }
 
+test "newer news doesn't cut off what he asked for, but it then needs its number" with scenarios {
+  at_home(() => {
+    start_and_wait("say -u low -t Weather --topic weather Rain. Hail.", 300ms).signal(:int)
+    asked = start_and_wait("resume", 1300ms)
+    expect run_command("say --topic weather Sun.") == CommandResult {}
+    asked.signal(:int)
+    expect Ear.transcript()[..4] == ["Rain. (cut)", "Back to Weather.", "Rain.", "Sun."]
+    expect run_command("resume")
+      == CommandResult { exit_code: 1, stderr: "voice: there's no reading to resume\n" }
+  })
+}
+
 test "of two copies that resume the same reading, one reads it" with scenarios {
   at_home(() => {
     start_and_wait("say -u low -t Kim One.", 300ms).signal(:kill)
