@@ -39,14 +39,25 @@ pub fn Listener.transcript(self) -> List<Text> {
   @utterances.map(each => if each.is_finished { each.line } else { "{each.line} (cut)" })
 }
 
-// Takes a second over any line, apart from the two that make it fail and hang. It ignores SIGTERM
+// Takes a second over any line, apart from "Fail.", "Hang." and "Server.". It ignores SIGTERM
 // if the line has "Stubborn" in it, and makes a sound at each tick.
 pub fn speech_program(tick: Duration) -> u8 {
   input = io.read_stdin() catch _ { return 1 }
   line = input.utf8_lossy().trim_suffix("\n")
   if line == "Fail." { return 7 }
+  if line == "Server." { return speak_through_server(line) }
   if not line.contains("Stubborn") { return utter(line, tick) }
   sockets.receive_signals([:term], _ => utter(line, tick))
+}
+
+// A speech server finishes the line, unless this program lives to pass on a SIGTERM.
+fn speak_through_server(line: Str) -> u8 {
+  speaker = process_with_pid(Process.identity().parent)
+  sockets.receive_signals([:term], signals => {
+    _ = Ear.begin(line, speaker, Clock.now())
+    if signals.next(wait: 1s) is not none { _ = Ear.begin("Hush.", speaker, Clock.now()) }
+    0
+  })
 }
 
 fn utter(line: Str, tick: Duration) -> u8 {

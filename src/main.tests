@@ -88,6 +88,15 @@ test "a damaged board is reported, and isn't overwritten" with scenarios {
   })
 }
 
+test "a copy that fails in mid-sentence lets its speech program fall silent" with scenarios {
+  at_home(() => {
+    book = start_and_wait("say Server.", 300ms)
+    write_file("/home/al/.local/state/voice/board", "junk")
+    expect exit_codes([book]) == [1]
+    expect Ear.history().map(said => said.line) == ["Server.", "Hush."]
+  })
+}
+
 test "an urgent message cuts in, and the sentence that it cut starts again" with scenarios {
   at_home(() => {
     book = start_and_wait("say -u low -t Kim One. Two. Three.", 1500ms)
