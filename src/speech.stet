@@ -68,6 +68,10 @@ fn supervise<E>(child: exec.Child, limit: Duration, must_stop: fn() -> Bool fail
     }
   } except [must_stop]
 
+  // However this ends, a program that's still running gets SIGTERM, and time to fall silent.
+  claim (last exec.wait_for_end returned :exited(_) | :killed(_)) or exec.stop called except [must_stop]
+  claim before exec.stop(_, signal, time) { signal is :term and time >= 500ms } except [must_stop]
+
   deadline = Clock.monotonic() + limit
   loop {
     match tasks.limit_waits(poll_interval, () => exec.wait_for_end(child)) {
