@@ -69,7 +69,9 @@ fn supervise<E>(child: exec.Child, limit: Duration, must_stop: fn() -> Bool fail
   } except [must_stop]
 
   // However this ends, a program that's still running gets SIGTERM, and time to fall silent.
-  claim (last exec.wait_for_end returned :exited(_) | :killed(_)) or exec.stop called except [must_stop]
+  claim (last exec.wait_for_end returned :exited(_) | :killed(_)) or exec.stop called except [
+    must_stop,
+  ]
   claim before exec.stop(_, signal, time) { signal is :term and time >= 500ms } except [must_stop]
 
   deadline = Clock.monotonic() + limit
@@ -83,7 +85,13 @@ fn supervise<E>(child: exec.Child, limit: Duration, must_stop: fn() -> Bool fail
     }
 
     is_stuck = Clock.monotonic() >= deadline
-    if is_stuck or must_stop() {
+    is_cut = must_stop() catch e {
+      // Dropping the child would kill it before it could tell a speech server to stop.
+      _ = exec.stop(child, :term, grace)
+      fail e
+    }
+
+    if is_stuck or is_cut {
       if Exec.has_ended(child) { continue }  // It ended by itself meanwhile.
 
       // A program may exit with 0 when it's told to stop, so its exit code means nothing now.
