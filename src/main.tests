@@ -97,6 +97,24 @@ test "a copy that fails in mid-sentence lets its speech program fall silent" wit
   })
 }
 
+test "a copy that outlives the board doesn't speak in another message's place" with scenarios {
+  at_home(() => {
+    bus = start_and_wait("say -e 1s Bus.", 300ms)
+    bus.signal(:tstp)
+    wait(2s)
+    remove_file("/home/al/.local/state/voice/board")
+    book = start_and_wait("say -t Kim One. Two.", 300ms)
+    book.signal(:tstp)
+    wait(300ms)
+    bus.signal(:cont)
+    codes = exit_codes([bus])
+    book.signal(:cont)
+    expect exit_codes([book]) == [0]
+    expect Ear.transcript() == ["Bus. (cut)", "One. (cut)", "Back to Kim.", "One.", "Two."]
+    expect codes == [1]
+  })
+}
+
 test "an urgent message cuts in, and the sentence that it cut starts again" with scenarios {
   at_home(() => {
     book = start_and_wait("say -u low -t Kim One. Two. Three.", 1500ms)
