@@ -115,6 +115,32 @@ test "a copy that outlives the board doesn't speak in another message's place" w
   })
 }
 
+test "whatever a copy was doing when the board was removed, it leaves the new one alone"
+    with scenarios {
+  at_home(() => {
+    stale = start_and_wait("say -u low Old. Older. Oldest.", 300ms)
+    is_waiting = each(false, true)
+    if is_waiting { _ = start_and_wait("say -u urgent Eggs.", 300ms) }
+
+    // Either signal keeps it from noticing, until another message has its number.
+    stale.signal(each(:tstp, :stop))
+    wait(2s)
+    remove_file("/home/al/.local/state/voice/board")
+    earlier_lines = Ear.history().size
+    book = start_and_wait("say -t Kim One. Two.", each(300ms, 1300ms))
+    is_paused = each(false, true)
+    if is_paused { book.signal(:tstp) }
+    wait(200ms)
+    stale.signal(:cont)
+    codes = exit_codes([stale])
+    book.signal(:cont)
+    expect exit_codes([book]) == [0]
+    heard = Ear.history()[earlier_lines..].filter(said => said.is_finished).map(said => said.line)
+    expect heard.filter(line => not is_paused or line != "Back to Kim.") == ["One.", "Two."]
+    expect codes == [1]
+  })
+}
+
 test "an urgent message cuts in, and the sentence that it cut starts again" with scenarios {
   at_home(() => {
     book = start_and_wait("say -u low -t Kim One. Two. Three.", 1500ms)
