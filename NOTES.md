@@ -26,6 +26,7 @@
 - A speech program that fails sends its message to the missed list, with no retry. So does one that takes over a minute plus a second for each byte of the sentence.
 - The missed list is spoken at normal urgency, and gives each message's age and reason before its text. It quotes a message of up to 600 characters from its start. A longer one is only named, and `--clear` keeps it.
 - A missed message whose saved text can't be read is still listed, with its number in place of its text. `resume` refuses it and `--clear` keeps it, so only `forget` removes it. A waiting message that loses its text counts as stopped.
+- Removing the board drops every message. A copy that's still running then ends, with 1 if a new message already has its number, and otherwise with 3.
 - `resume` with no number picks the latest low-urgency message that was never given an expiry, has had no newer news on its topic, and was stopped or couldn't be spoken.
 - A resumed message keeps its urgency, and joins the end of the line under a new number. It supersedes nothing, and neither its expiry nor newer news takes it out of line.
 - SIGSTOP can't be caught, so a copy that it stops may hold up the others until it's continued or killed. Pause with SIGTSTP.

@@ -18,20 +18,23 @@ pub fn read_aloud(store: Store, ticket: Ticket, edit control: JobControl) -> Out
       and seen.messages.get(ticket.id) == about
   }
 
+  // These two refuse a board on which the ticket's id is another message's.
+  claim never uses Store.load except [Store.look, Store.change_for]
+
   loop {
-    seen = store.look()
+    seen = store.look(ticket)
     message = seen.messages.get(ticket.id) else return :removed
     if message.status is :missed(reason) { return :missed(reason) }
 
     if control.wants_suspend() {
-      store.change((edit latest) => latest.set_paused(ticket.id, true))
+      store.change_for(ticket, (edit latest) => latest.set_paused(ticket.id, true))
       control.suspend()
-      store.change((edit latest) => latest.set_paused(ticket.id, false))
+      store.change_for(ticket, (edit latest) => latest.set_paused(ticket.id, false))
     } else if seen.next_speaker() != ticket.id {
       _ = tasks.sleep(poll_interval)
     } else if speech.take_turn(store, poll_interval) is some(turn) {
       is_done = use_turn(store, ticket, message, turn, edit control) catch speech.Failed(failure) {
-        store.change((edit latest) => latest.miss(ticket.id, :speech_failed))
+        store.change_for(ticket, (edit latest) => latest.miss(ticket.id, :speech_failed))
         fail failure
       }
 
@@ -97,7 +100,8 @@ fn use_turn(
   }
 
   // The board may have changed while this copy waited for the turn.
-  cue = store.change((edit latest) => latest.begin_line(ticket.id, uptime())) else return false
+  cue = store.change_for(ticket, (edit latest) => latest.begin_line(ticket.id, uptime()))
+    else return false
   line = match cue {
     :reminder => wording.reminder(message, ticket.script)
     :sentence(index) => ticket.script[index]
@@ -115,15 +119,15 @@ fn use_turn(
 
     claim if succeeds and not result { JobControl.wants_suspend called and Board.must_stop called }
 
-    control.wants_suspend() or store.look().must_stop(ticket.id)
+    control.wants_suspend() or store.look(ticket).must_stop(ticket.id)
   })
 
   // Whatever cut in may never get its turn, and then nothing else would bring the reminder back.
   if (ending, cue) is (:cut_off, :reminder) {
-    store.change((edit latest) => latest.owe_reminder(ticket.id))
+    store.change_for(ticket, (edit latest) => latest.owe_reminder(ticket.id))
   }
 
   (:finished, :sentence(index)) = (ending, cue) else return false
-  store.change((edit latest) => latest.finish_sentence(ticket.id))
+  store.change_for(ticket, (edit latest) => latest.finish_sentence(ticket.id))
   index + 1 == ticket.script.size
 }

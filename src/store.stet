@@ -16,7 +16,19 @@ import ./board { Board, Id, Message, Reason, Uptime }
 pub type Store { folder: Path }
 
 // A message that this copy submitted. Once this is dropped, the message counts as stopped.
-pub type Ticket { pub readonly id: Id, pub readonly script: List<Text>, lock: io.Lock }
+pub type Ticket {
+  pub readonly id: Id,
+  pub readonly script: List<Text>,
+  submitted: Moment,
+  lock: io.Lock,
+}
+
+// Ids start again if someone removes the board, so an id alone doesn't show whose a message is.
+fn Ticket.check_against(self, board: Board) {
+  if board.messages.get(@id) is some(message) and message.submitted != @submitted {
+    fail error.other("the board was removed, and this message with it")
+  }
+}
 
 // An entry of the missed list. It has no script if its saved text can't be read.
 pub data Missed { id: Id, message: Message, reason: Reason, script: List<Text>? }
@@ -48,7 +60,7 @@ pub fn Store.submit(self, message: Message, script: [Text]) -> Ticket {
   claim if succeeds { result.script == script }
   claim if succeeds { last Board.submit returned id and result.id == id }
 
-  @change((edit board) => @issue_ticket(board.submit(message), script))
+  @change((edit board) => @issue_ticket(board.submit(message), message.submitted, script))
 }
 
 // Takes over a missed message, or the latest unfinished reading if there's no id.
@@ -58,14 +70,15 @@ pub fn Store.resume(self, wanted: Id?) -> Ticket {
       else board.unfinished_reading()
       else fail error.other("there's no reading to resume")
     new_id = board.resume(id) else fail error.other("the missed list has no number {id}")
-    @issue_ticket(new_id, @read_script(id, board.messages[new_id]))
+    message = board.messages[new_id]
+    @issue_ticket(new_id, message.submitted, @read_script(id, message))
   })
 }
 
 // The text is saved and locked before the board that names it is, so no copy sees it unowned.
-fn Store.issue_ticket(self, id: Id, script: [Text]) -> Ticket {
+fn Store.issue_ticket(self, id: Id, submitted: Moment, script: [Text]) -> Ticket {
   io.save(@text_file(id), script.join("\n"))
-  Ticket { id, script, lock: io.lock(@text_file(id)) }
+  Ticket { id, script, submitted, lock: io.lock(@text_file(id)) }
 }
 
 // Returns the missed list, newest first.
@@ -93,12 +106,25 @@ fn Store.read_script(self, id: Id, message: Message) -> List<Text> {
 
 // Returns the board as it stands. Every copy calls this many times a second, so it only takes the
 // lock if a message has expired, or the one that's next in line has lost its copy.
-pub fn Store.look(self) -> Board {
+pub fn Store.look(self, ticket: Ticket) -> Board {
   board = @load()
+  ticket.check_against(board)
   now = uptime()
   is_stale = board.messages.any((_, message) => message.is_overdue(now))
     or (board.next_speaker() is some(id) and not @has_owner(id))
-  if is_stale { @change((edit fresh) => copy fresh) } else { board }
+  if is_stale { @change_for(ticket, (edit fresh) => copy fresh) } else { board }
+}
+
+// Makes a change on behalf of a message that this copy has already submitted.
+pub fn Store.change_for<R: Owned, E>(
+  self,
+  ticket: Ticket,
+  apply: fn(edit Board) -> R fails E,
+) -> R {
+  @change((edit board) => {
+    ticket.check_against(board)
+    apply(edit board)
+  })
 }
 
 // Brings the board up to date, applies a change and saves the result, while other changes wait.
