@@ -447,6 +447,20 @@ test "a suspended copy falls silent, lets the others speak, and then goes on" wi
   })
 }
 
+test "pausing and going on twice in quick succession leaves the book going" with scenarios {
+  at_home(() => {
+    book = start_and_wait("say -t Kim Stubborn.", 100ms)
+    for _ in 0..2 {
+      book.signal(:tstp)
+      wait(120ms)
+      book.signal(:cont)
+      wait(120ms)
+    }
+
+    expect book.wait_for_exit(10s) == 0
+  })
+}
+
 test "a message that expired while its copy was suspended isn't spoken" with scenarios {
   at_home(() => {
     bus = start_and_wait("say -e 5s Bus.", 300ms)
