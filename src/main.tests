@@ -461,6 +461,26 @@ test "pausing and going on twice in quick succession leaves the book going" with
   })
 }
 
+test "the last of any run of Ctrl-Z and continue decides, however quick they are" with scenarios {
+  sim.set_max_delay(0ms)
+  at_home(() => {
+    book = start_and_wait("say -t Kim {each("One.", "Stubborn.")} Two.", 100ms)
+    presses = each(1..=5)
+    gap = each(5ms, 120ms)
+    for press in 0..presses {
+      book.signal(if press % 2 == 0 { :tstp } else { :cont })
+      wait(gap)
+    }
+
+    if presses % 2 == 1 {
+      expect book.wait_for_exit(10s) is none
+      book.signal(:cont)
+    }
+
+    expect book.wait_for_exit(10s) == 0
+  })
+}
+
 test "a message that expired while its copy was suspended isn't spoken" with scenarios {
   at_home(() => {
     bus = start_and_wait("say -e 5s Bus.", 300ms)
