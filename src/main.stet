@@ -136,10 +136,10 @@ fn say(operands: [Text], options: Say) -> u8 {
     sentence_count: script.size,
   }
 
-  with_store((store, edit control) => deliver(store, store.submit(message, script), edit control))
+  with_store((store, control) => deliver(store, store.submit(message, script), control))
 }
 
-fn tell_missed(store: Store, options: Missed, edit control: JobControl) -> u8 {
+fn tell_missed(store: Store, options: Missed, control: JobControl) -> u8 {
   // A message is only cleared if the report quoted it, and he was then given all of that report.
   claim before Board.forget(_, id) {
     last wording.report(told, _) returned lines
@@ -169,7 +169,7 @@ fn tell_missed(store: Store, options: Missed, edit control: JobControl) -> u8 {
       sentence_count: script.size,
     }
 
-    exit_code = deliver(store, store.submit(report, script), edit control)
+    exit_code = deliver(store, store.submit(report, script), control)
     if exit_code != 0 { return exit_code }
   }
 
@@ -190,10 +190,10 @@ fn forget(store: Store, number: Int) -> u8 {
   io.report(1, "voice: the missed list has no number {number}")
 }
 
-fn deliver(store: Store, ticket: Ticket, edit control: JobControl) -> u8 {
+fn deliver(store: Store, ticket: Ticket, control: JobControl) -> u8 {
   claim if succeeds { (result == 0) == (reader.read_aloud returned :heard) }
 
-  match reader.read_aloud(store, ticket, edit control) {
+  match reader.read_aloud(store, ticket, control) {
     :heard => 0
     :missed(reason) => io.report(3, "voice: the message {system.unquoted_line(reason.phrase)}")
     :removed => io.report(3, "voice: the message was missed, and has since left the missed list")
@@ -201,18 +201,16 @@ fn deliver(store: Store, ticket: Ticket, edit control: JobControl) -> u8 {
 }
 
 // Ctrl-Z is held back for as long as this copy may have one of the store's locks.
-fn with_store<E>(work: fn(Store, edit JobControl) -> u8 fails E) -> u8 {
-  job_control.with_deferred_suspend((edit control) => work(Store.open(), edit control))
+fn with_store<E>(work: fn(Store, JobControl) -> u8 fails E) -> u8 {
+  job_control.with_deferred_suspend(control => work(Store.open(), control))
 }
 
 fn run(command: Voice) -> u8 {
   match command {
     :say(text, options) => say(text, options)
-    :missed(options) =>
-      with_store((store, edit control) => tell_missed(store, options, edit control))
-    :resume(number) =>
-      with_store((store, edit control) => deliver(store, store.resume(number), edit control))
-    :forget(number) => with_store((store, edit _control) => forget(store, number))
+    :missed(options) => with_store((store, control) => tell_missed(store, options, control))
+    :resume(number) => with_store((store, control) => deliver(store, store.resume(number), control))
+    :forget(number) => with_store((store, _control) => forget(store, number))
   }
 }
 

@@ -10,7 +10,7 @@ import ./wording
 pub type Outcome = heard | missed(Reason) | removed
 
 // Returns once the message has been heard to its end, or is in the missed list.
-pub fn read_aloud(store: Store, ticket: Ticket, edit control: JobControl) -> Outcome {
+pub fn read_aloud(store: Store, ticket: Ticket, control: JobControl) -> Outcome {
   claim if succeeds { (result is :heard) == (last use_turn returned true) }
   claim before use_turn(ticket: spoken, message: about) {
     spoken.id == ticket.id
@@ -33,7 +33,7 @@ pub fn read_aloud(store: Store, ticket: Ticket, edit control: JobControl) -> Out
     } else if seen.next_speaker() != ticket.id {
       _ = tasks.sleep(poll_interval)
     } else if speech.take_turn(store, poll_interval) is some(turn) {
-      is_done = use_turn(store, ticket, message, turn, edit control) catch speech.Failed(failure) {
+      is_done = use_turn(store, ticket, message, turn, control) catch speech.Failed(failure) {
         store.change_for(ticket, (edit latest) => latest.miss(ticket.id, :speech_failed))
         fail failure
       }
@@ -55,7 +55,7 @@ fn use_turn(
   ticket: Ticket,
   message: Message,
   turn: speech.Turn,
-  edit control: JobControl,
+  control: JobControl,
 ) -> Bool {
   claim before Board.begin_line(_, id, now) { id == ticket.id and last uptime returned now }
   claim Board.begin_line.calls.size <= 1 and speech.Turn.speak.calls.size <= 1
