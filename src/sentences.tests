@@ -18,6 +18,11 @@ test "titles, initials, numbers and quoted speech stay in their sentence" {
     == [`"Stop!" he cried.`, `"Mr. Hands is here."`]
 }
 
+test "a title after a dash and initials without spaces stay in their sentence" {
+  expect split("He came—Mr. Hands. So did--Dr. Livesey. J.R.R. Tolkien DIDN'T. No.")
+    == ["He came—Mr. Hands.", "So did--Dr. Livesey.", "J.R.R. Tolkien DIDN'T.", "No."]
+}
+
 test "control characters and a byte-order mark aren't passed on" {
   expect split("\u{feff}New\u{1b}mail\u{0}came.") == ["New mail came."]
 }
