@@ -23,6 +23,12 @@ test "a title after a dash and initials without spaces stay in their sentence" {
     == ["He came—Mr. Hands.", "So did--Dr. Livesey.", "J.R.R. Tolkien DIDN'T.", "No."]
 }
 
+test "no punctuation before a title or an initial parts it from its name" {
+  mark = each(" ", "—", "–", "-", "--", "/", ",", ":", ".", "…", "(", "[", "\"", "“", "_")
+  text = "Ask him{mark}{each("", "'", "‘")}{each("Mr.", "Messrs.", "J.", "É.", "J.R.")} Hands."
+  expect split("{text} Go.") == [text, "Go."]
+}
+
 test "control characters and a byte-order mark aren't passed on" {
   expect split("\u{feff}New\u{1b}mail\u{0}came.") == ["New mail came."]
 }
