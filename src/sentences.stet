@@ -81,8 +81,17 @@ fn is_closing(c: Char) -> Bool {
 fn is_boundary(before: Str, after: Str) -> Bool {
   last_word = words(before).last() else return false
   first_char = after.chars.first() else return false
-  name = unicode.trim_where(last_word, c => c != '.' and not unicode.is_letter(c))
-  not abbreviations.has(name) and not is_initial(name) and not unicode.is_lower(first_char)
+  not ends_in_abbreviation(last_word) and not unicode.is_lower(first_char)
+}
+
+// One may be joined to what's before it, as in "came—Mr." or "J.R.R.", but "DON'T." has no initial.
+fn ends_in_abbreviation(word: Str) -> Bool {
+  bare = unicode.trim_where(word, c => c != '.' and not unicode.is_letter(c))
+  stem = bare.strip_suffix(".") else return false
+  parts = unicode.split_where(stem, c => c is not '\'' | '’' and not unicode.is_letter(c))
+  last_part = parts.last() else return false
+  name = "{unicode.trim_where(last_part, c => not unicode.is_letter(c))}."
+  abbreviations.has(name) or is_initial(name)
 }
 
 fn is_initial(word: Str) -> Bool {
