@@ -159,6 +159,14 @@ test "an urgent message doesn't cut into another" with scenarios {
   })
 }
 
+test "a title with nothing to speak gives way to the message's first words" with scenarios {
+  at_home(() => {
+    mail = start_and_wait("say -t \u{200e} A letter.", 300ms)
+    expect exit_codes([mail, start_command("say -u urgent Eggs.")]) == [0, 0]
+    expect Ear.transcript()[2] == "Back to the message that begins: A letter."
+  })
+}
+
 test "a reminder that's cut off or followed by another message is given again" with scenarios {
   at_home(() => {
     book = start_and_wait("say -u low -t Kim One.", 500ms)
