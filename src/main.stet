@@ -125,6 +125,11 @@ fn say(operands: [Text], options: Say) -> u8 {
       }
   }
 
+  // A title takes the place of the message's first words, so it has to say something.
+  claim before Store.submit(_, message, _) {
+    if message.title is some(name) { not name.is_empty() }
+  }
+
   script = sentences.split(read_text(operands))
   if script.is_empty() { return io.report(2, "voice: there's nothing to say") }
   message = Message {
