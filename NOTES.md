@@ -18,10 +18,10 @@
 ## Other rules
 - A cut begins within about 50 ms. A speech program that ignores SIGTERM is killed half a second later.
 - An urgent message never cuts into another urgent one.
-- A reminder also follows a pause or a `resume`, and one that's cut off is given again. A message with no title goes by its first six words.
+- A reminder also follows a pause or a `resume`, and one that's cut off is given again. A message with no title, or with nothing speakable in its title, goes by its first six words.
 - After a crash, the last sentence may be heard twice.
 - A blank line ends a sentence, and a single line break doesn't. Nor does the full stop of an initial or of a common English title such as "Mr.", or any stop that a lowercase letter follows.
-- Control characters count as spaces, and bytes that aren't UTF-8 become U+FFFD.
+- Control characters count as spaces, and bytes that aren't UTF-8 become U+FFFD, or spaces in a title.
 - Expiry counts from when the whole text has been read. It includes time that the machine sleeps, and ignores changes to the date. A message that's submitted already expired still supersedes its topic.
 - A speech program that fails sends its message to the missed list, with no retry. So does one that takes over a minute plus a second for each byte of the sentence.
 - The missed list is spoken at normal urgency, and gives each message's age and reason before its text. It quotes a message of up to 600 characters from its start. A longer one is only named, and `--clear` keeps it.

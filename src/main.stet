@@ -109,6 +109,12 @@ fn read_text(operands: [Text]) -> Text {
   bytes.utf8_lossy()
 }
 
+// Returns none if nothing in the title can be spoken.
+fn spoken_title(given: Name?) -> Text? {
+  title = sentences.words(try given).join(" ")
+  if title.is_empty() { none } else { title }
+}
+
 fn say(operands: [Text], options: Say) -> u8 {
   // A message is submitted whole and from its start, on the terms that its program gave.
   claim before Store.submit(_, message, script) {
@@ -133,7 +139,7 @@ fn say(operands: [Text], options: Say) -> u8 {
   script = sentences.split(read_text(operands))
   if script.is_empty() { return io.report(2, "voice: there's nothing to say") }
   message = Message {
-    title: options.title.map(title => sentences.words(title).join(" ")),
+    title: spoken_title(options.title),
     urgency: options.urgency,
     topic: options.topic,
     expires_at: options.expires.map(time => uptime() + time),
