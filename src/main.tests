@@ -303,6 +303,16 @@ test "a dead copy whose text can't be read doesn't silence the others" with scen
   })
 }
 
+test "a message that was heard counts as heard, even if its text can't be tidied away"
+    with scenarios {
+  at_home(() => {
+    Fs.list.answer_next(:failed(:denied))
+    expect run_command("say Mail.") == CommandResult {}
+    expect Ear.transcript() == ["Mail."]
+    expect read_file("/home/al/.local/state/voice/texts/1") == "Mail."
+  })
+}
+
 test "the missed list takes its turn like any message, and stays as it was" with scenarios {
   at_home(() => {
     expect run_command("say -t Timer -e 0s Eggs.").exit_code == 3
