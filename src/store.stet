@@ -129,6 +129,9 @@ pub fn Store.change_for<R: Owned, E>(
 
 // Brings the board up to date, applies a change and saves the result, while other changes wait.
 pub fn Store.change<R: Owned, E>(self, apply: fn(edit Board) -> R fails E) -> R {
+  // A change that has been saved isn't reported as failed.
+  claim if fails { (Store.save never returned _) } except [apply]
+
   _lock = io.lock(@board_lock())
   was = @load()
   var board = copy was
