@@ -171,10 +171,11 @@ fn Store.has_owner(self, id: Id) -> Bool {
   false
 }
 
-// This also removes whatever a crash has left behind. A file that can't be removed is left for the
+// This also removes whatever a crash has left behind. Whatever can't be removed is left for the
 // next time, since the change has been saved and mustn't be reported as failed.
 fn Store.remove_unused_texts(self, board: Board) {
-  for name in io.list_names("{@folder}/texts") {
+  names = io.list_names("{@folder}/texts") catch _ { return }
+  for name in names {
     if name.to_int() is some(id) and board.messages.has(id) { continue }
     io.remove("{@folder}/texts/{name}", durable: false) catch _ {}
   }
