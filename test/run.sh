@@ -42,3 +42,10 @@ PATH="$PWD/bin" "$PROGRAM" say Lost. 2> errors || code=$?
 mv speak bin/espeak-ng
 PATH="$PWD/bin:$PATH" "$PROGRAM" say Found.
 expect_heard Found.
+
+# A script that he hasn't made executable, or a link that leads nowhere, doesn't silence everything.
+printf '#!/bin/sh\nexit 1\n' > .config/voice/speak
+PATH="$PWD/bin:$PATH" "$PROGRAM" say Plain.
+ln -sf nowhere .config/voice/speak
+PATH="$PWD/bin:$PATH" "$PROGRAM" say Dangling.
+expect_heard Plain. Dangling.
