@@ -2,6 +2,5 @@ stet 55 sha384:26ddffcae810c9e652173bd82c143449b901fbec22662ef3d37be99e9c436ea6b
 
 // All that this program may access.
 limits src/main.stet
-  may read $HOME/.config/voice/speak
   may edit $HOME/.local/state/voice
   may run $HOME/.config/voice/speak *, espeak-ng --stdin *

@@ -107,12 +107,9 @@ fn time_limit(line: Str) -> Duration { 1m + 1s * line.size }
 
 // The user's choice is a file and not a variable, so that it also reaches a program that cron runs.
 fn command() -> Command {
-  if settings.path("HOME/.config/voice/speak") is some(script)
-      and io.stat_no_follow(script) is not none {
-    return settings.program("HOME/.config/voice/speak") else panic("HOME is set")
-  }
-
-  "espeak-ng --stdin"
+  script = settings.program("HOME/.config/voice/speak") else panic("HOME is set")
+  exec.check_exists(script) catch :missing | :not_folder | :denied { return "espeak-ng --stdin" }
+  script
 }
 
 // The child's process tree gets a copy of the lock. So it's held for as long as anything there can
