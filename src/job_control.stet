@@ -36,6 +36,8 @@ pub fn JobControl.wants_suspend(self) -> Bool {
 
 // Returns when the program is continued, or at once if it has been since the request.
 pub fn JobControl.suspend(self) {
+  claim never uses programs except [ProcessControl.signal]
+
   while @wants_suspend() {
     // A container's first process can't stop itself, so it only waits.
     pid = Process.pid()

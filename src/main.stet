@@ -123,6 +123,9 @@ fn say(operands: [Text], options: Say) -> u8 {
       and message.sentence_count == all.size
       and message.heard == 0
       and not message.is_report
+      and message.status is :waiting
+      and not message.is_paused
+      and not message.is_resumed
       and message.urgency == options.urgency
       and message.topic == options.topic
       and match options.expires {

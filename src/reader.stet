@@ -18,6 +18,11 @@ pub fn read_aloud(store: Store, ticket: Ticket, control: JobControl) -> Outcome 
       and seen.messages.get(ticket.id) == about
   }
 
+  // It only gives up on a message that the board no longer has waiting.
+  claim if succeeds and result is not :heard {
+    last Store.look returned seen and seen.messages.get(ticket.id)?.status is not some(:waiting)
+  }
+
   // These two refuse a board on which the ticket's id is another message's.
   claim never uses Store.load except [Store.look, Store.change_for]
 

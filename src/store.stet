@@ -57,6 +57,7 @@ pub fn Store.board_lock(self) -> Path { "{@folder}/board.lock" }
 fn Store.text_file(self, id: Id) -> Path { "{@folder}/texts/{id}" }
 
 pub fn Store.submit(self, message: Message, script: [Text]) -> Ticket {
+  claim before Board.submit(_, given) { given == message }
   claim if succeeds { result.script == script }
   claim if succeeds { last Board.submit returned id and result.id == id }
 
@@ -65,6 +66,13 @@ pub fn Store.submit(self, message: Message, script: [Text]) -> Ticket {
 
 // Takes over a missed message, or the latest unfinished reading if there's no id.
 pub fn Store.resume(self, wanted: Id?) -> Ticket {
+  // The ticket has the resumed message's new id, and the text that was read under its old one.
+  claim if succeeds {
+    last Board.resume(_, old_id) returned some(result.id)
+      and last Store.read_script(_, old_id, _) returned script
+      and result.script == script
+  }
+
   @change((edit board) => {
     id = wanted
       else board.unfinished_reading()
@@ -107,6 +115,12 @@ fn Store.read_script(self, id: Id, message: Message) -> List<Text> {
 // Returns the board as it stands. Every copy calls this many times a second, so it only takes the
 // lock if a message has expired, or the one that's next in line has lost its copy.
 pub fn Store.look(self, ticket: Ticket) -> Board {
+  // This is what gets a sentence cut off when its message expires.
+  claim if succeeds {
+    last uptime returned time
+      and every _, message in result.messages { not message.is_overdue(time) }
+  }
+
   board = @load()
   ticket.check_against(board)
   now = uptime()
