@@ -3,8 +3,13 @@
 ## Open questions about the spec
 - Should a message that expires or is superseded in the middle of a sentence finish that sentence? It's cut off, since "never spoken" is the safer reading.
 - How long do messages "remain in the missed list"? Until he asks to remove them. Hearing the list doesn't empty it.
-- Should a message be spoken even if it can't be saved, as on a full disk? It isn't, since it could then be lost without a trace. Its copy exits with 1.
+- Should a message be spoken even if it can't be saved, as on a full disk? It isn't, since it could then be lost without a trace. Its copy exits with 1. So a full disk silences the timer and the spoken missed list, and can fail `missed --print` too. The alternative is to speak urgent messages unsaved.
 - Does newer news supersede a message that was already stopped, or couldn't be spoken? It does, or `resume` with no number could read out old news. So if books share a topic, starting one means that an earlier one can only be resumed by its number.
+- May the others wake a frozen copy? They don't, so one that's stopped by SIGSTOP, SIGTTIN or SIGTTOU can hold up even the timer until it's continued or killed. SIGTTIN comes when a book reader in the background reads the keyboard. The alternative is to continue that copy just long enough for it to step aside, which overrides whoever stopped it.
+- Should `resume` with no number prefer a reading that he had begun? It takes the latest, so after a power cut that may be a low-urgency notice that was waiting behind his book.
+- Should it pass over a reading whose text is lost? It fails until that one is forgotten, so that he isn't given the wrong book.
+- Should the missed list go ahead of other normal messages? It doesn't, so it waits for the whole of a book that was submitted without `--urgency low`.
+- Should errors be spoken? They're only printed, so a `resume` with nothing to resume is silent.
 
 ## Rules that must always hold
 1. I never hear two messages at once, even if a program is killed while it's speaking.
@@ -29,4 +34,5 @@
 - Removing the board drops every message. A copy that's still running then ends, with 1 if a new message already has its number, and otherwise with 3.
 - `resume` with no number picks the latest low-urgency message that was never given an expiry, has had no newer news on its topic, and was stopped or couldn't be spoken.
 - A resumed message keeps its urgency, and joins the end of the line under a new number. It supersedes nothing, and neither its expiry nor newer news takes it out of line.
-- SIGSTOP can't be caught, so a copy that it stops may hold up the others until it's continued or killed. Pause with SIGTSTP.
+- Rule 1 relies on a helper process, stet-exec. If that gets SIGKILL too, a player that the speech program started may be heard under the next message, unless it was passed descriptor 3.
+- Under `stty tostop`, a speech program that writes to the terminal is stopped, and counts as stuck.
